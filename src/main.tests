@@ -1,0 +1,107 @@
+// These tests run the real main on a simulated network, disk and clock.
+import tasks
+import server/scenarios {
+  checkpoint, power_loss, send_sigterm, set_disk_fault, start, wait, write_bytes,
+}
+
+with scenarios
+
+fn with_server(scenario: fn()) {
+  scenarios.run(main, settings: ["--listen", "127.0.0.1:8090"], scenario)
+}
+
+const greeting = "The Gale Organ. Wind is crossing the moor. Type help to begin.\n"
+
+// Returns what arrives on the named connection, which stays open, after `text` is sent on it.
+fn exchange(connection: Str, text: Str) -> Text {
+  reply = scenarios.write_bytes_until(connection, text, 10s, so_far => so_far.bytes() != greeting)
+  reply.bytes().utf8_lossy().trim_prefix(greeting).trim_end()
+}
+
+fn send(connection: Str, line: Str) -> Text { exchange(connection, "{line}\n") }
+
+// Joins on a connection of the same name, and returns the line to come back with.
+fn join(name: Str) -> Text {
+  reply = send(name, "join {name}")
+  expect reply.starts_with("Welcome, {name}.")
+  reply.lines()[1].trim()
+}
+
+// ## Connections
+
+test "a player is greeted, and can type in capitals and end lines as telnet does" {
+  with_server(() => {
+    expect write_bytes("ann", "", 1s).bytes() == greeting
+    expect exchange("ann", "\r\n  HELP \r\n").contains("join NAME [KEY]")
+    reply = write_bytes("ann", "quit\nhelp\n", 1s)
+    expect reply.bytes() == "The wind plays on without you.\n" and reply.is_closed()
+  })
+}
+
+test "a client that opens with something else is closed, but a later slip is forgiven" {
+  with_server(() => {
+    expect exchange("stranger", "EHLO there\njoin ann\n")
+      == "! That isn't a command. Connect again, and begin with help."
+    _ = join("ann")
+    expect send("ann", "dance") == "! That isn't a command. Type help for a list."
+    expect send("ann", "join") == "! Type it as: join NAME [KEY]"
+    expect send("ann", "x".repeat(300)) == "! That line is too long. Goodbye."
+  })
+}
+
+test "a shutdown doesn't wait for an idle player" {
+  with_server(() => {
+    _ = join("ann")
+    since = checkpoint()
+    send_sigterm()
+    expect since.exit_codes() == [0]
+    expect checkpoint().at - since.at < 1000
+  })
+}
+
+// ## Joining
+
+test "only its key gets a name back, even after a power failure" {
+  with_server(() => {
+    come_back = join("ann")
+    bobs_key = join("bob").trim_prefix("join bob ")
+    power_loss()
+    start([])
+
+    expect send("thief", "join ann") == "! That name is taken. If it's yours, type: join ann KEY"
+    reply = write_bytes("thief", "join ann {bobs_key}\n", 1s)
+    expect reply.bytes() == "! That isn't the key to that name.\n" and reply.is_closed()
+    expect send("later", come_back) == "Welcome back, ann."
+  })
+}
+
+test "when several players ask for one name at once, one gets it" {
+  with_server(() => {
+    replies = simulate(only: [], () => tasks.map_index(3, i => send("player-{i}", "join ann")))
+    expect replies.count(reply => reply.starts_with("Welcome, ann.")) == 1
+    expect replies.count(reply => reply.starts_with("! That name is taken.")) == 2
+  })
+}
+
+test "one address gets 60 new names an hour" {
+  with_server(() => {
+    for i in 0..60 {
+      expect send("greedy", "join name-{i}").starts_with("Welcome")
+    }
+
+    expect send("other", "join more").starts_with("! Your address has asked for too many names.")
+    wait(2h)
+    expect send("later", "join more").starts_with("Welcome")
+  })
+}
+
+test "a name that can't be saved isn't taken" {
+  with_server(() => {
+    _ = join("bob")
+    set_disk_fault(:full)
+    expect send("ann", "join ann")
+      == "! That couldn't be saved, so nothing has changed. Try again later."
+    set_disk_fault(:ok)
+    _ = join("ann")
+  })
+}

@@ -1,0 +1,53 @@
+// What's saved, and the rules for changing it.
+import server/rules
+import server/saved_state
+import server/store
+import ./refusal { Refusal }
+
+const max_builders = 100_000
+
+pub type Name = Text where is_name(it)
+
+fn is_name(text: Str) -> Bool {
+  1 <= text.size <= 16 and text.bytes.all(c => c is 'a'..='z' | '0'..='9' | '-')
+}
+
+pub type KeyHash = [u8; 32]
+
+data Builder { key_hash: KeyHash }
+
+pub type State { builders: store.Table<Name, Builder> = store.Table(max_rows: max_builders) }
+
+pub State is store.Tables
+
+pub const database = saved_state.Database<State>.new()
+
+pub State is saved_state.Stored {
+  // This runs after every change, and nothing is saved if a rule is broken.
+  fn rules(before: State, after: State, edit tx: saved_state.Tx) {
+    keys_are_fixed = after.builders.all_changes(
+      before.builders,
+      (_, was, now) => was is none or was?.key_hash == now?.key_hash,
+    )
+    tx.guard_rule("a name never passes to someone else", keys_are_fixed)
+  }
+}
+
+// Runs `apply` on a draft of the State, and waits until its edits are on disk. If it's refused,
+// they're discarded.
+pub fn change<T: Copy + Owned>(apply: pure fn(edit State) -> T fails Refusal uses nothing) -> T {
+  database.change(rules.no_caller(), (state, _) => apply(edit state))
+}
+
+pub fn State.add_builder(edit self, name: Name, key_hash: KeyHash) {
+  if @builders.has(name) {
+    fail Refusal { reason: "That name is taken. If it's yours, type: join {name} KEY" }
+  }
+
+  if @builders.size() >= max_builders { fail Refusal { reason: "There's no room for new names." } }
+  @builders.insert(name, Builder { key_hash })
+}
+
+pub fn State.is_key_of(self, name: Name, key_hash: KeyHash) -> Bool {
+  @builders.get(name)?.key_hash == key_hash
+}

@@ -1,0 +1,103 @@
+// Handles one connection: it reads each line, carries it out, and sends the reply. A change gets
+// its reply only once it's safely on disk.
+import error
+import net
+import server/listener
+import ./command { Command }
+import ./joining
+import ./refusal { Refusal }
+import ./state { Name }
+
+const max_line_size = 256
+const greeting = "The Gale Organ. Wind is crossing the moor. Type help to begin."
+
+pub const options: listener.Options = listener.Options {
+  idle_timeout: 30m,
+  read_timeout: 5m,
+  request_read_timeout: 5m,
+  shutdown_timeout: 4s,
+  files_per_connection: 0,
+}
+
+type Session {
+  source: u64,
+  builder: Name? = none,
+  has_sent_command: Bool = false,
+  is_over: Bool = false,
+}
+
+pub fn handle_connection(edit connection: listener.Connection) {
+  var session = Session { source: connection.source() }
+  connection.send("{greeting}\n")
+  while not session.is_over {
+    connection.mark_idle()  // A shutdown doesn't wait for a connection that is between requests.
+    line = connection.read_line(max_line_size)
+    if not line.trim().is_empty() { connection.send("{session.respond(line)}\n") }
+  }
+}
+
+fn Session.respond(edit self, line: [u8]) -> Text {
+  @parse_and_run(line) catch e {
+    match e {
+      Refusal(refusal) => {
+        @has_sent_command = true
+        "! {refusal.reason}"
+      }
+      error.Error(failure) => {
+        Log.line("can't save a change: {failure}")
+        if failure.had_no_effect() {
+          "! That couldn't be saved, so nothing has changed. Try again later."
+        } else {
+          "! That may or may not have been saved. Check before you try again."
+        }
+      }
+    }
+  }
+}
+
+fn Session.parse_and_run(edit self, line: [u8]) -> Text {
+  request = command.parse(line) else return @unknown_command()
+  @has_sent_command = true
+  @run(request)
+}
+
+// A player's slips are forgiven. But a client that opens with one may be speaking another protocol,
+// so its later lines mustn't run as commands.
+fn Session.unknown_command(edit self) -> Text {
+  if @has_sent_command { return "! That isn't a command. Type help for a list." }
+  @end("! That isn't a command. Connect again, and begin with help.")
+}
+
+fn Session.run(edit self, request: Command) -> Text {
+  match request {
+    :help => command.help()
+    :quit => @end("The wind plays on without you.")
+    :join(name, none) => {
+      key = joining.sign_up(name, @source)
+      @builder = name
+      "Welcome, {name}. Keep this line, which is how you come back:\n  join {name} {key}"
+    }
+    :join(name, some(key)) => {
+      if not joining.sign_in(name, key) { return @end("! That isn't the key to that name.") }
+      @builder = name
+      "Welcome back, {name}."
+    }
+  }
+}
+
+fn Session.end(edit self, last_words: Str) -> Text {
+  @is_over = true
+  last_words
+}
+
+pub fn send_goodbye(socket: net.Conn, reason: listener.EndReason) {
+  message = match reason {
+    :full => "! The moor is crowded. Try again later.\n"
+    :idle => "! You've been quiet for a long time. Goodbye.\n"
+    :too_long => "! That line is too long. Goodbye.\n"
+    :draining => "! The server is stopping. Goodbye.\n"
+    :stopped(_) | :closed | :aborted => return
+  }
+
+  _ = Net.write(socket, message)
+}
