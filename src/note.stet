@@ -1,0 +1,45 @@
+// Names frequencies as notes of the equal-tempered scale, and cuts pipes to sound them.
+import ./pipe { Length, Millihertz, Pipe }
+
+const names: List<Text> = ["C", "C#", "D", "D#", "E", "F", "F#", "G", "G#", "A", "A#", "B"]
+const concert_a = Note { semitones: 4 * 12 + 9 }
+const concert_a_frequency = 440_000.0
+
+// A note, counted up from C0.
+pub data Note { semitones: Int }
+
+pub fn nearest(frequency: Millihertz) -> Note {
+  above_a = 12.0 * (F64(frequency) / concert_a_frequency).log2()
+  steps = above_a.round().to_int(-1_000, 1_000) else panic("an Int spans just 64 octaves")
+  Note { semitones: concert_a.semitones + steps }
+}
+
+pub fn Note.name(self) -> Text {
+  "{names[@semitones.floor_mod(12)]}{@semitones.floor_div(12)}"
+}
+
+// Reads a name in lower case, such as "a3", "f#4" or "bb2".
+pub fn parse(word: Str) -> Note? {
+  (letter, accidental, octave) = match word.bytes {
+    [first, last] => (first, 0, last)
+    [first, '#', last] => (first, 1, last)
+    [first, 'b', last] => (first, -1, last)
+    else => return none
+  }
+
+  natural = try names.find_where(name => name.lower_ascii().bytes == [letter])
+  Note { semitones: 12 * Int(try octave.to_digit(10)) + natural + accidental }
+}
+
+// Returns the pipe whose lowest note this is, or none if it would be too long or too short.
+pub fn Note.cut_pipe(self, is_capped: Bool) -> Pipe? {
+  frequency = concert_a_frequency * 2.0.pow(F64(@semitones - concert_a.semitones) / 12.0)
+  meter = Pipe { length: 1_000, is_capped }
+  length = F64(meter.length * meter.lowest_frequency()) / frequency
+  Pipe { length: try Length.of(try length.round().to_int()), is_capped }
+}
+
+// As in "A3 (219.9 Hz)".
+pub fn describe(frequency: Millihertz) -> Text {
+  "{nearest(frequency).name()} ({(F64(frequency) / 1_000.0).to_fixed(1)} Hz)"
+}

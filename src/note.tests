@@ -1,0 +1,28 @@
+test "frequencies get their usual names" {
+  expect describe(440_000) == "A4 (440.0 Hz)"
+  expect describe(261_626) == "C4 (261.6 Hz)"
+  expect describe(246_942) == "B3 (246.9 Hz)"
+  expect describe(27_500) == "A0 (27.5 Hz)"
+  expect nearest(452_000).name() == "A4" and nearest(454_000).name() == "A#4"
+}
+
+test "sharps and flats are read, even across an octave" {
+  expect parse("a4") == concert_a
+  expect ["f#3", "gb3", "bb2", "b2", "cb4", "b#3"].filter_map(word => parse(word)?.name())
+    == ["F#3", "F#3", "A#2", "B2", "B3", "C4"]
+  expect parse(each("", "a", "h4", "a#", "a44", "a##4", "#4", "é4")) is none
+}
+
+test "open pipes run from F1 to G#6, and capped ones an octave lower" {
+  is_capped = each(false, true)
+  var in_range = List<Text>()
+  for semitones in -1..=120 {
+    wanted = Note { semitones }
+    cut = wanted.cut_pipe(is_capped) else continue
+    expect nearest(cut.lowest_frequency()) == wanted
+    in_range.push(wanted.name())
+  }
+
+  expect in_range.size == 64
+  expect (in_range[0], in_range[63]) == if is_capped { ("F0", "G#5") } else { ("F1", "G#6") }
+}
