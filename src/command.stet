@@ -2,9 +2,10 @@
 import ./refusal { Refusal }
 import ./state { Name }
 
-pub type Command = help | quit | join(name: Name, key: Text?)
+pub type Command = help | quit | weather | join(name: Name, key: Text?)
 
 table Verb | arguments: Str = "" | purpose: Str {
+  weather  | ""                  | "show when the gusts come"
   join     | "NAME [KEY]"        | "take a new name, or come back to yours"
   help     | ""                  | "show this list"
   quit     | ""                  | "leave"
@@ -25,6 +26,7 @@ pub fn parse(line: [u8]) -> Command? fails Refusal {
   match (verb, words[1..]) {
     (:help, _) => :help
     (:quit, []) => :quit
+    (:weather, []) => :weather
     (:join, [name]) => :join(parse_name(name), none)
     (:join, [name, key]) => :join(parse_name(name), key)
     else => fail Refusal { reason: "Type it as: {verb.usage()}" }

@@ -59,6 +59,15 @@ test "a shutdown doesn't wait for an idle player" {
   })
 }
 
+test "anyone can see the weather" {
+  with_server(() => {
+    chart = send("visitor", "weather").lines()
+    expect chart[1] == "  beat    1       9       17      25"
+    expect chart[3] == "  lane 2  b.......p.......s.......p......."
+    expect chart.last() == "In knots: p puff 16, b breeze 26, s squall 40, G gale 58."
+  })
+}
+
 // ## Joining
 
 test "only its key gets a name back, even after a power failure" {

@@ -7,6 +7,7 @@ import ./command { Command }
 import ./joining
 import ./refusal { Refusal }
 import ./state { Name }
+import ./weather
 
 const max_line_size = 256
 const greeting = "The Gale Organ. Wind is crossing the moor. Type help to begin."
@@ -72,6 +73,7 @@ fn Session.run(edit self, request: Command) -> Text {
   match request {
     :help => command.help()
     :quit => @end("The wind plays on without you.")
+    :weather => weather.chart()
     :join(name, none) => {
       key = joining.sign_up(name, @source)
       @builder = name
