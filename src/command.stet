@@ -1,6 +1,6 @@
 // Reads a player's line as a command. Every number's range is checked here.
+import ./name { Name }
 import ./refusal { Refusal }
-import ./state { Name }
 
 pub type Command = help | quit | weather | join(name: Name, key: Text?)
 

@@ -2,8 +2,9 @@
 import codec
 import sha256
 import server/rate
+import ./name { Name }
 import ./refusal { Refusal }
-import ./state { database, Name }
+import ./state { database }
 
 const key_bytes = 16
 const new_names = rate.Rate { name: "new names", n: 60, per: 1h }

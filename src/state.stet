@@ -2,15 +2,10 @@
 import server/rules
 import server/saved_state
 import server/store
+import ./name { Name }
 import ./refusal { Refusal }
 
 const max_builders = 100_000
-
-pub type Name = Text where is_name(it)
-
-fn is_name(text: Str) -> Bool {
-  1 <= text.size <= 16 and text.bytes.all(c => c is 'a'..='z' | '0'..='9' | '-')
-}
 
 pub type KeyHash = [u8; 32]
 

@@ -5,8 +5,8 @@ import net
 import server/listener
 import ./command { Command }
 import ./joining
+import ./name { Name }
 import ./refusal { Refusal }
-import ./state { Name }
 import ./weather
 
 const max_line_size = 256
