@@ -1,14 +1,24 @@
 // Reads a player's line as a command. Every number's range is checked here.
+import ./building { Order }
+import ./moor { Percent }
 import ./name { Name }
+import ./note
+import ./pipe { Length, Pipe }
 import ./refusal { Refusal }
+import ./square { Square }
 
-pub type Command = help | quit | weather | join(name: Name, key: Text?)
+pub type Command = help | quit | weather | join(name: Name, key: Text?) | build(Square, Order)
 
-table Verb | arguments: Str = "" | purpose: Str {
-  weather  | ""                  | "show when the gusts come"
-  join     | "NAME [KEY]"        | "take a new name, or come back to yours"
-  help     | ""                  | "show this list"
-  quit     | ""                  | "leave"
+table Verb | arguments: Str = ""    | purpose: Str {
+  weather  | ""                     | "show when the gusts come"
+  join     | "NAME [KEY]"           | "take a new name, or come back to yours"
+  pipe     | "SQUARE SIZE [capped]" | "raise a pipe: pipe 3:5 A3, or pipe 3:5 780mm"
+  shutter  | "SQUARE PERCENT"       | "raise a shutter that lets that much wind by"
+  cap      | "SQUARE"               | "cap a pipe: an octave lower, odd overtones only"
+  uncap    | "SQUARE"               | "take its cap off"
+  remove   | "SQUARE"               | "take down a pipe or a shutter"
+  help     | ""                     | "show this list"
+  quit     | ""                     | "leave"
 }
 
 fn Verb.usage(self) -> Text { "{@name} {@arguments}".trim_end() }
@@ -29,10 +39,44 @@ pub fn parse(line: [u8]) -> Command? fails Refusal {
     (:weather, []) => :weather
     (:join, [name]) => :join(parse_name(name), none)
     (:join, [name, key]) => :join(parse_name(name), key)
+    (:pipe, [place, size]) => :build(parse_square(place), parse_pipe(size, is_capped: false))
+    (:pipe, [place, size, "capped"]) =>
+      :build(parse_square(place), parse_pipe(size, is_capped: true))
+    (:shutter, [place, opening]) => :build(parse_square(place), parse_shutter(opening))
+    (:cap, [place]) => :build(parse_square(place), :set_cap(true))
+    (:uncap, [place]) => :build(parse_square(place), :set_cap(false))
+    (:remove, [place]) => :build(parse_square(place), :remove)
     else => fail Refusal { reason: "Type it as: {verb.usage()}" }
   }
 }
 
 fn parse_name(word: Str) -> Name {
   Name.of(word) else fail Refusal { reason: "A name is 1 to 16 letters, digits or dashes." }
+}
+
+fn parse_square(word: Str) -> Square {
+  square.parse(word) else fail Refusal {
+    reason: "A square is LANE:STEP, from 1:1 to {square.lanes}:{square.steps}.",
+  }
+}
+
+fn parse_pipe(size: Str, is_capped: Bool) -> Order {
+  if pipe_of_size(size, is_capped) is some(cut) { return :raise(:tower(cut)) }
+  lengths = "{pipe.min_length}mm to {pipe.max_length}mm"
+  notes = if is_capped { "F0 to G#5" } else { "F1 to G#6" }
+  fail Refusal { reason: "Give a length from {lengths}, or a note from {notes}." }
+}
+
+fn pipe_of_size(size: Str, is_capped: Bool) -> Pipe? {
+  if note.parse(size) is some(wanted) { return wanted.cut_pipe(is_capped) }
+  Pipe { length: try Length.of(try size.trim_suffix("mm").parse_digits(10)), is_capped }
+}
+
+fn parse_shutter(word: Str) -> Order {
+  if word.trim_suffix("%").parse_digits(10) is some(number)
+      and Percent.of(number) is some(opening) {
+    return :raise(:shutter(opening))
+  }
+
+  fail Refusal { reason: "A shutter is from 0 to 100 percent open." }
 }

@@ -114,3 +114,62 @@ test "a name that can't be saved isn't taken" {
     _ = join("ann")
   })
 }
+
+// ## Building
+
+fn first_line(connection: Str, line: Str) -> Text { send(connection, line).cut('\n').0 }
+
+test "a builder raises, caps, replaces and removes" {
+  with_server(() => {
+    expect send("ann", "pipe 3:5 A3") == "! To build, first take a name: join NAME"
+    _ = join("ann")
+    open_pipe = "3:5 now has ann's open pipe of 780 mm, lowest note A3 (219.9 Hz)."
+    expect first_line("ann", "pipe 3:5 A3") == open_pipe
+    expect first_line("ann", "cap 3:5")
+      == "3:5 now has ann's capped pipe of 780 mm, lowest note A2 (109.9 Hz)."
+    expect first_line("ann", "uncap 3:5") == open_pipe
+    expect send("ann", "shutter 3:5 40") == "3:5 now has ann's shutter, 40% open."
+    expect send("ann", "cap 3:5") == "! There's no pipe there."
+    expect send("ann", "remove 3:5") == "3:5 is now bare."
+    expect send("ann", "remove 3:5") == "! There's nothing there."
+  })
+}
+
+test "nobody can change another builder's pipe" {
+  with_server(() => {
+    for name in ["ann", "bob"] { _ = join(name) }
+    _ = send("ann", "pipe 3:5 A3")
+    for line in ["pipe 3:5 C4", "shutter 3:5 0", "cap 3:5", "uncap 3:5", "remove 3:5"] {
+      expect send("bob", line) == "! That's ann's, so you can't change it."
+    }
+  })
+}
+
+test "when several builders want one square at once, one gets it" {
+  with_server(() => {
+    names: List<Text> = ["ann", "bob", "cy"]
+    for name in names { _ = join(name) }
+    replies = simulate(only: [], () => tasks.map(names, name => send(name, "shutter 1:1 50")))
+    winner = replies.find_where(reply => reply.starts_with("1:1 now has")) else panic("nobody won")
+    expect replies.count(reply => reply == "! That's {names[winner]}'s, so you can't change it.")
+      == 2
+  })
+}
+
+// This runs many times, with a crash, a power loss or a bad disk at each write and sync in turn.
+test "whatever fails, a pipe that was confirmed is still standing" {
+  with_server(() => {
+    come_back = join("ann")
+    reply = simulate(() => send("ann", "pipe 3:5 A3"))
+
+    expect send("later", come_back) == "Welcome back, ann."
+    removal = send("later", "remove 3:5")
+    if reply.starts_with("3:5 now has") {
+      expect removal == "3:5 is now bare."
+    } else if reply.contains("nothing has changed") {
+      expect removal == "! There's nothing there."
+    } else {
+      expect removal is "3:5 is now bare." | "! There's nothing there."
+    }
+  })
+}

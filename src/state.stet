@@ -2,16 +2,23 @@
 import server/rules
 import server/saved_state
 import server/store
+import ./building { Order }
+import ./moor { Moor, Work }
 import ./name { Name }
 import ./refusal { Refusal }
+import ./square { Square }
 
 const max_builders = 100_000
+const max_works_each = 32
 
 pub type KeyHash = [u8; 32]
 
 data Builder { key_hash: KeyHash }
 
-pub type State { builders: store.Table<Name, Builder> = store.Table(max_rows: max_builders) }
+pub type State {
+  builders: store.Table<Name, Builder> = store.Table(max_rows: max_builders),
+  works: store.Table<Square, Work> = store.Table(max_rows: square.lanes * square.steps),
+}
 
 pub State is store.Tables
 
@@ -34,6 +41,8 @@ pub fn change<T: Copy + Owned>(apply: pure fn(edit State) -> T fails Refusal use
   database.change(rules.no_caller(), (state, _) => apply(edit state))
 }
 
+// ## Builders
+
 pub fn State.add_builder(edit self, name: Name, key_hash: KeyHash) {
   if @builders.has(name) {
     fail Refusal { reason: "That name is taken. If it's yours, type: join {name} KEY" }
@@ -45,4 +54,31 @@ pub fn State.add_builder(edit self, name: Name, key_hash: KeyHash) {
 
 pub fn State.is_key_of(self, name: Name, key_hash: KeyHash) -> Bool {
   @builders.get(name)?.key_hash == key_hash
+}
+
+// ## The moor
+
+pub fn State.moor(self) -> Moor { Moor { works: @works.all().to_map() } }
+
+pub fn State.build(edit self, builder: Name, place: Square, order: Order) {
+  // **Ownership.** An order leaves every other square alone, and other builders' works too.
+  claim every other: Square {
+    other == place or @works.get(other) == (old @works).get(other)
+  }
+
+  claim if (old @works).get(place) is some(work) and work.builder != builder {
+    @works.get(place) == work
+  }
+
+  standing = @works.get(place)
+  work = building.outcome(standing, builder, order) else return @works.remove(place)
+  if standing is none and @count_works_of(builder) >= max_works_each {
+    fail Refusal { reason: "You have {max_works_each} things standing. Remove one first." }
+  }
+
+  @works.put(place, work)
+}
+
+fn State.count_works_of(self, builder: Name) -> Int {
+  @works.all().values().count(work => work.builder == builder)
 }

@@ -3,11 +3,15 @@
 import error
 import net
 import server/listener
+import ./building { Order }
 import ./command { Command }
 import ./joining
 import ./name { Name }
 import ./refusal { Refusal }
+import ./square { Square }
+import ./state
 import ./weather
+import ./wording
 
 const max_line_size = 256
 const greeting = "The Gale Organ. Wind is crossing the moor. Type help to begin."
@@ -84,7 +88,21 @@ fn Session.run(edit self, request: Command) -> Text {
       @builder = name
       "Welcome back, {name}."
     }
+    :build(place, order) => {
+      builder = @builder else fail Refusal { reason: "To build, first take a name: join NAME" }
+      build(builder, place, order)
+    }
   }
+}
+
+fn build(builder: Name, place: Square, order: Order) -> Text {
+  after = state.change(draft => {
+    draft.build(builder, place, order)
+    draft.moor()
+  })
+
+  work = after.works.get(place) else return "{place.name()} is now bare."
+  "{place.name()} now has {wording.description(work)}."
 }
 
 fn Session.end(edit self, last_words: Str) -> Text {

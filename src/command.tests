@@ -1,0 +1,37 @@
+import ./moor { at }
+
+test "a pipe is given by its note or by its length" {
+  expect parse("pipe 3:5 A3") == :build(at(3, 5), :raise(:tower(Pipe { length: 780 })))
+  expect parse(each("pipe 3:5 390mm capped", "pipe 3:5 390 capped", "PIPE 3:5 a3 Capped"))
+    == :build(at(3, 5), :raise(:tower(Pipe { length: 390, is_capped: true })))
+}
+
+test "the ends of each range are accepted" {
+  line = each("pipe 1:1 100mm", "pipe 8:32 4000mm", "shutter 1:1 0", "shutter 1:1 100%")
+  expect parse(line) is some(:build(_, _))
+}
+
+test "a wrong argument is refused" {
+  line = each(
+    "pipe 1:1 99mm",
+    "pipe 1:1 4001",
+    "pipe 1:1 99999999999999999999999mm",
+    "pipe 1:1 E1",
+    "pipe 1:1 A5 capped",
+    "pipe 1:1 H3",
+    "pipe 1:1 A3 loud",
+    "pipe 9:1 A3",
+    "shutter 1:1 101",
+    "shutter 1:1 -1",
+    "remove",
+    "join a_b",
+    "join abcdefghijklmnopq",
+  )
+  expect parse(line) fails Refusal { .. }
+}
+
+test "no line makes the parser panic" (verb: Verb, place: Square, rest: Text, noise: List<u8>) {
+  _ = parse(noise) catch _ {}
+  _ = parse("{verb.name} {rest}") catch _ {}
+  _ = parse("{verb.name} {place.name()} {rest}") catch _ {}
+}
