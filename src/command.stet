@@ -5,11 +5,18 @@ import ./name { Name }
 import ./note
 import ./pipe { Length, Pipe }
 import ./refusal { Refusal }
-import ./square { Square }
+import ./square { Lane, Square }
 
-pub type Command = help | quit | weather | join(name: Name, key: Text?) | build(Square, Order)
+pub type Command =
+  | help
+  | quit
+  | look(Lane?)
+  | weather
+  | join(name: Name, key: Text?)
+  | build(Square, Order)
 
 table Verb | arguments: Str = ""    | purpose: Str {
+  look     | "[LANE]"               | "draw the moor, or list what stands in a lane"
   weather  | ""                     | "show when the gusts come"
   join     | "NAME [KEY]"           | "take a new name, or come back to yours"
   pipe     | "SQUARE SIZE [capped]" | "raise a pipe: pipe 3:5 A3, or pipe 3:5 780mm"
@@ -36,6 +43,8 @@ pub fn parse(line: [u8]) -> Command? fails Refusal {
   match (verb, words[1..]) {
     (:help, _) => :help
     (:quit, []) => :quit
+    (:look, []) => :look(none)
+    (:look, [lane]) => :look(parse_lane(lane))
     (:weather, []) => :weather
     (:join, [name]) => :join(parse_name(name), none)
     (:join, [name, key]) => :join(parse_name(name), key)
@@ -52,6 +61,11 @@ pub fn parse(line: [u8]) -> Command? fails Refusal {
 
 fn parse_name(word: Str) -> Name {
   Name.of(word) else fail Refusal { reason: "A name is 1 to 16 letters, digits or dashes." }
+}
+
+fn parse_lane(word: Str) -> Lane {
+  if word.parse_digits(10) is some(number) and Lane.of(number) is some(lane) { return lane }
+  fail Refusal { reason: "A lane is a number from 1 to {square.lanes}." }
 }
 
 fn parse_square(word: Str) -> Square {

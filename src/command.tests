@@ -24,6 +24,8 @@ test "a wrong argument is refused" {
     "shutter 1:1 101",
     "shutter 1:1 -1",
     "remove",
+    "look 0",
+    "look 9",
     "join a_b",
     "join abcdefghijklmnopq",
   )

@@ -135,6 +135,19 @@ test "a builder raises, caps, replaces and removes" {
   })
 }
 
+test "a visitor sees what's been built, from upwind to downwind" {
+  with_server(() => {
+    _ = join("ann")
+    for line in ["pipe 1:10 A3", "shutter 1:2 40"] { _ = send("ann", line) }
+    expect send("visitor", "look").contains("\nlane 1  ~ # - - - - - - - O - ")
+    expect send("visitor", "look 1").lines()[2..].join("\n") == """
+      1:2   ann's shutter, 40% open
+      1:10  ann's open pipe of 780 mm, lowest note A3 (219.9 Hz)
+            sings A3 on beats 10 26
+      """
+  })
+}
+
 test "nobody can change another builder's pipe" {
   with_server(() => {
     for name in ["ann", "bob"] { _ = join(name) }

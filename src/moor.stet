@@ -146,3 +146,13 @@ pub fn Moor.sounds_on(self, beat: Beat) -> List<Sound> {
 
   @works.keys().filter_map(place => @sound_at(place, beat))
 }
+
+// The beats on which the pipe at `place` sounds, in order, and what it sounds on each.
+pub fn Moor.song(self, place: Square) -> List<(Beat, Tone)> {
+  var song = List<(Beat, Tone)>()
+  for beat in 1..=weather.beats {
+    if @sound_at(place, beat) is some(sound) { song.push((beat, sound.tone)) }
+  }
+
+  song
+}

@@ -60,6 +60,8 @@ pub fn State.is_key_of(self, name: Name, key_hash: KeyHash) -> Bool {
 
 pub fn State.moor(self) -> Moor { Moor { works: @works.all().to_map() } }
 
+pub fn saved_moor() -> Moor { database.state().moor() }
+
 pub fn State.build(edit self, builder: Name, place: Square, order: Order) {
   // **Ownership.** An order leaves every other square alone, and other builders' works too.
   claim every other: Square {

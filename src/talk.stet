@@ -10,6 +10,7 @@ import ./name { Name }
 import ./refusal { Refusal }
 import ./square { Square }
 import ./state
+import ./view
 import ./weather
 import ./wording
 
@@ -77,6 +78,8 @@ fn Session.run(edit self, request: Command) -> Text {
   match request {
     :help => command.help()
     :quit => @end("The wind plays on without you.")
+    :look(none) => view.map(state.saved_moor())
+    :look(some(lane)) => view.lane_details(state.saved_moor(), lane)
     :weather => weather.chart()
     :join(name, none) => {
       key = joining.sign_up(name, @source)

@@ -30,6 +30,15 @@ pub fn entering(lane: Lane, beat: Beat) -> Gust? {
   Gust.all.first_where(gust => gust.symbol[0] == symbol)
 }
 
+pub fn strongest(lane: Lane) -> Knots {
+  var knots: Knots = 0
+  for beat in 1..=beats {
+    if entering(lane, beat) is some(gust) { knots = max(knots, gust.knots) }
+  }
+
+  knots
+}
+
 // Returns the beat of the cycle, once `elapsed` beats have gone by since the first.
 pub fn beat_after(elapsed: Size) -> Beat { elapsed % beats + 1 }
 

@@ -1,6 +1,8 @@
 // Phrases that several replies share.
 import ./moor { Work }
 import ./note
+import ./pipe { Tone }
+import ./weather { Beat }
 
 // As in "ann's capped pipe".
 pub fn title(work: Work) -> Text {
@@ -20,4 +22,21 @@ pub fn description(work: Work) -> Text {
     }
     :shutter(opening) => "{title(work)}, {opening}% open"
   }
+}
+
+// As in "sings A3 on beats 3 11 27, and A4 on beat 19".
+pub fn song(tones: [(Beat, Tone)]) -> Text {
+  if tones.is_empty() { return "never sounds" }
+  var parts = List<Text>()
+  by_pitch = tones.sorted_by(((_, tone)) => tone.frequency).group_by(((_, tone)) => tone.frequency)
+  for frequency, group in by_pitch {
+    parts.push("{note.nearest(frequency).name()} on {beats(group.map(((beat, _)) => beat))}")
+  }
+
+  "sings {parts.join(", and ")}"
+}
+
+// As in "beats 3 11 27".
+pub fn beats(list: [Beat]) -> Text {
+  "{if list.size == 1 { "beat" } else { "beats" }} {list.map(beat => "{beat}").join(" ")}"
 }

@@ -1,0 +1,60 @@
+// Draws the moor, and lists what stands in a lane.
+import ./moor { Moor }
+import ./pipe { Knots }
+import ./square { Lane, Square }
+import ./weather
+import ./wording
+
+const ruler = "step    1       5       9       13      17      21      25      29"
+const legend = """
+  O open pipe, C capped pipe (o and c never sound), # shutter
+  The strongest gust left, in knots: = 30 or more, ~ 18, - 8, . too little
+  """
+
+pub fn map(moor: Moor) -> Text {
+  var lines: List<Text> = [ruler]
+  for lane in 1..=square.lanes { lines.push(row(moor, lane)) }
+  lines.push(legend)
+  lines.join("\n")
+}
+
+pub fn lane_details(moor: Moor, lane: Lane) -> Text {
+  var lines: List<Text> = [ruler, row(moor, lane)]
+  for place, work in moor.works {
+    if place.lane != lane { continue }
+    lines.push("{place.name().pad_end(5)} {wording.description(work)}")
+    if work.structure is :tower(_) { lines.push("      {wording.song(moor.song(place))}") }
+  }
+
+  lines.join("\n")
+}
+
+fn row(moor: Moor, lane: Lane) -> Text {
+  var line = "lane {lane} "
+  for step in 1..=square.steps { line.add(" {symbol(moor, Square { lane, step })}") }
+  line
+}
+
+fn symbol(moor: Moor, place: Square) -> Text {
+  work = moor.works.get(place)
+    else return wind_symbol(moor.wind_at(place, weather.strongest(place.lane)))
+  match work.structure {
+    :shutter(_) => "#"
+    :tower(tower) => pipe_symbol(tower.is_capped, not moor.song(place).is_empty())
+  }
+}
+
+// Any pipe speaks at 18 knots, and none does below 8.
+table wind_symbol(wind: Knots) -> Str {
+  0..=7   => "."
+  8..=17  => "-"
+  18..=29 => "~"
+  else    => "="
+}
+
+table pipe_symbol(is_capped: Bool, ever_sounds: Bool) -> Str {
+  false | true  => "O"
+  true  | true  => "C"
+  false | false => "o"
+  true  | false => "c"
+}

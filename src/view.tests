@@ -1,0 +1,40 @@
+import ./moor { at, moor_of }
+import ./pipe { Pipe }
+
+fn sample() -> Moor {
+  moor_of([
+    (at(2, 3), :tower(Pipe { length: 780 })),
+    (at(2, 5), :tower(Pipe { length: 4_000, is_capped: true })),
+    (at(2, 8), :shutter(50)),
+    (at(2, 10), :tower(Pipe { length: 2_000 })),
+    (at(2, 12), :shutter(50)),
+    (at(8, 32), :tower(Pipe { length: 100 })),
+  ])
+}
+
+test "the map shows what stands, and the shelter behind it" {
+  expect map(sample()).lines()[..9].join("\n") == """
+    step    1       5       9       13      17      21      25      29
+    lane 1  ~ ~ ~ ~ ~ ~ ~ ~ ~ ~ ~ ~ ~ ~ ~ ~ ~ ~ ~ ~ ~ ~ ~ ~ ~ ~ ~ ~ ~ ~ ~ ~
+    lane 2  = = O = C ~ ~ # - o - # . . . . . . . . . . . . . . . . . . . .
+    lane 3  = = = = = = = = = = = = = = = = = = = = = = = = = = = = = = = =
+    lane 4  = = = = = = = = = = = = = = = = = = = = = = = = = = = = = = = =
+    lane 5  = = = = = = = = = = = = = = = = = = = = = = = = = = = = = = = =
+    lane 6  = = = = = = = = = = = = = = = = = = = = = = = = = = = = = = = =
+    lane 7  = = = = = = = = = = = = = = = = = = = = = = = = = = = = = = = =
+    lane 8  = = = = = = = = = = = = = = = = = = = = = = = = = = = = = = = O
+    """
+}
+
+test "a lane's details say what each pipe sings" {
+  expect lane_details(sample(), 2).lines()[2..].join("\n") == """
+    2:3   ann's open pipe of 780 mm, lowest note A3 (219.9 Hz)
+          sings A3 on beats 3 11 27, and A4 on beat 19
+    2:5   ann's capped pipe of 4000 mm, lowest note F0 (21.4 Hz)
+          sings F0 on beats 5 21
+    2:8   ann's shutter, 50% open
+    2:10  ann's open pipe of 2000 mm, lowest note F2 (85.8 Hz)
+          never sounds
+    2:12  ann's shutter, 50% open
+    """
+}
