@@ -12,12 +12,14 @@ pub type Command =
   | quit
   | look(Lane?)
   | weather
+  | score
   | join(name: Name, key: Text?)
   | build(Square, Order)
 
 table Verb | arguments: Str = ""    | purpose: Str {
   look     | "[LANE]"               | "draw the moor, or list what stands in a lane"
   weather  | ""                     | "show when the gusts come"
+  score    | ""                     | "show one whole cycle of the score"
   join     | "NAME [KEY]"           | "take a new name, or come back to yours"
   pipe     | "SQUARE SIZE [capped]" | "raise a pipe: pipe 3:5 A3, or pipe 3:5 780mm"
   shutter  | "SQUARE PERCENT"       | "raise a shutter that lets that much wind by"
@@ -46,6 +48,7 @@ pub fn parse(line: [u8]) -> Command? fails Refusal {
     (:look, []) => :look(none)
     (:look, [lane]) => :look(parse_lane(lane))
     (:weather, []) => :weather
+    (:score, []) => :score
     (:join, [name]) => :join(parse_name(name), none)
     (:join, [name, key]) => :join(parse_name(name), key)
     (:pipe, [place, size]) => :build(parse_square(place), parse_pipe(size, is_capped: false))

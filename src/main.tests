@@ -186,3 +186,19 @@ test "whatever fails, a pipe that was confirmed is still standing" {
     }
   })
 }
+
+// ## The score
+
+test "the score is the same after a power failure, whatever order the moor was built in" {
+  with_server(() => {
+    _ = join("ann")
+    for line in ["pipe 3:1 A3", "pipe 1:1 A3", "pipe 1:3 C4"] { _ = send("ann", line) }
+    before = send("ann", "score")
+    expect before.lines()[3].ends_with("| A3 1:1, A3 3:1")
+    expect before.lines()[5].ends_with("| C4 1:3")
+
+    power_loss()
+    start([])
+    expect send("later", "score") == before
+  })
+}

@@ -13,7 +13,7 @@ pub data Work { builder: Name, structure: Structure }
 
 pub data Moor { works: Map<Square, Work> = Map() }
 
-pub data Sound { place: Square, wind: Knots, tone: Tone }
+pub data Sound { place: Square, is_capped: Bool, wind: Knots, tone: Tone }
 
 // ## Shelter
 
@@ -134,7 +134,7 @@ pub fn Moor.sound_at(self, place: Square, beat: Beat) -> Sound? {
   pipe = try @pipe_at(place)
   gust = try weather.crossing(place, beat)
   wind = @wind_at(place, gust.knots)
-  Sound { place, wind, tone: try pipe.tone_in(wind) }
+  Sound { place, is_capped: pipe.is_capped, wind, tone: try pipe.tone_in(wind) }
 }
 
 pub fn Moor.sounds_on(self, beat: Beat) -> List<Sound> {

@@ -8,6 +8,7 @@ import ./command { Command }
 import ./joining
 import ./name { Name }
 import ./refusal { Refusal }
+import ./score
 import ./square { Square }
 import ./state
 import ./view
@@ -81,6 +82,7 @@ fn Session.run(edit self, request: Command) -> Text {
     :look(none) => view.map(state.saved_moor())
     :look(some(lane)) => view.lane_details(state.saved_moor(), lane)
     :weather => weather.chart()
+    :score => score.whole_cycle(state.saved_moor())
     :join(name, none) => {
       key = joining.sign_up(name, @source)
       @builder = name

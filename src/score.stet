@@ -1,0 +1,59 @@
+// Writes the score as a piano roll, with a line for each beat and low notes on the left.
+import ./moor { Moor, Sound }
+import ./note
+import ./weather { Beat }
+
+// Each column is a whole tone, from C1 to C7. The few notes beyond those are drawn at the edges.
+const lowest_drawn = 12
+const columns = 37
+const beats_per_bar = 8
+
+pub const heading = """
+  O open, C capped, ^ jumped. E4c^3 2:9 is the capped pipe at 2:9, at 3 times
+  its lowest frequency. Ask about any note or silence with: why SQUARE BEAT
+      C1    C2    C3    C4    C5    C6    C7
+  """
+
+pub fn whole_cycle(moor: Moor) -> Text {
+  var lines: List<Text> = [heading]
+  for elapsed in 0..weather.beats { lines.push(line_after(moor, elapsed)) }
+  lines.join("\n")
+}
+
+// The line that listeners get, once `elapsed` beats have gone by since the first.
+pub fn line_after(moor: Moor, elapsed: Size) -> Text { line(moor, weather.beat_after(elapsed)) }
+
+// **The loop.** An unchanged moor gives the same line at the same point of any two cycles.
+pub proof fn every_cycle_is_the_same(moor: Moor, earlier: Size, later: Size) {
+  require (later - earlier) % weather.beats == 0
+
+  claim line_after(moor, later) == line_after(moor, earlier)
+}
+
+fn line(moor: Moor, beat: Beat) -> Text {
+  sounds = moor.sounds_on(beat).sorted_by(sound => sound.tone.frequency)
+  labels = sounds.map(sound => label(sound)).join(", ")
+  "{"{beat}".pad_start(2)} |{roll(sounds, beat)}| {labels}".trim_end()
+}
+
+fn roll(sounds: [Sound], beat: Beat) -> Text {
+  starts_bar = (beat - 1) % beats_per_bar == 0
+  var cells: List<Text> =
+    List.filled_by(columns, at => if starts_bar or at % 6 == 0 { "." } else { " " })
+  for sound in sounds {
+    column = (note.nearest(sound.tone.frequency).semitones - lowest_drawn) / 2
+    cells[column.clamp(0, columns - 1)] = mark(sound)
+  }
+
+  cells.join("")
+}
+
+fn mark(sound: Sound) -> Text {
+  if sound.tone.multiple > 1 { "^" } else if sound.is_capped { "C" } else { "O" }
+}
+
+fn label(sound: Sound) -> Text {
+  voice = if sound.is_capped { "c" } else { "" }
+  jump = if sound.tone.multiple > 1 { "^{sound.tone.multiple}" } else { "" }
+  "{note.nearest(sound.tone.frequency).name()}{voice}{jump} {sound.place.name()}"
+}
