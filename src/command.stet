@@ -13,6 +13,8 @@ pub type Command =
   | look(Lane?)
   | weather
   | score
+  | listen
+  | hush
   | join(name: Name, key: Text?)
   | build(Square, Order)
 
@@ -20,6 +22,8 @@ table Verb | arguments: Str = ""    | purpose: Str {
   look     | "[LANE]"               | "draw the moor, or list what stands in a lane"
   weather  | ""                     | "show when the gusts come"
   score    | ""                     | "show one whole cycle of the score"
+  listen   | ""                     | "follow the score as it plays"
+  hush     | ""                     | "stop following it"
   join     | "NAME [KEY]"           | "take a new name, or come back to yours"
   pipe     | "SQUARE SIZE [capped]" | "raise a pipe: pipe 3:5 A3, or pipe 3:5 780mm"
   shutter  | "SQUARE PERCENT"       | "raise a shutter that lets that much wind by"
@@ -49,6 +53,8 @@ pub fn parse(line: [u8]) -> Command? fails Refusal {
     (:look, [lane]) => :look(parse_lane(lane))
     (:weather, []) => :weather
     (:score, []) => :score
+    (:listen, []) => :listen
+    (:hush, []) => :hush
     (:join, [name]) => :join(parse_name(name), none)
     (:join, [name, key]) => :join(parse_name(name), key)
     (:pipe, [place, size]) => :build(parse_square(place), parse_pipe(size, is_capped: false))

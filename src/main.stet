@@ -7,6 +7,7 @@ import system
 import tasks
 import server/listener
 import server/saved_state
+import ./metronome
 import ./state { database }
 import ./talk
 
@@ -16,13 +17,15 @@ data Options is cli.Cli {
 }
 
 fn serve(address: net.Address) {
+  beat = metronome.start()
   has_listened = listener.serve(
     address.host,
     address.port,
     talk.options,
     port => Console.line("listening on {address.line_with_port(port)}"),
-    connection => talk.handle_connection(edit connection),
+    connection => talk.handle_connection(edit connection, beat),
     talk.send_goodbye,
+    background: () => beat.run(),
   )
   if not has_listened { tasks.quit(1) }
 }

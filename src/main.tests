@@ -49,9 +49,10 @@ test "a client that opens with something else is closed, but a later slip is for
   })
 }
 
-test "a shutdown doesn't wait for an idle player" {
+test "a shutdown doesn't wait for an idle player or a listener" {
   with_server(() => {
     _ = join("ann")
+    _ = send("bob", "listen")
     since = checkpoint()
     send_sigterm()
     expect since.exit_codes() == [0]
@@ -200,5 +201,69 @@ test "the score is the same after a power failure, whatever order the moor was b
     power_loss()
     start([])
     expect send("later", "score") == before
+  })
+}
+
+// Returns the next `count` lines, or more if they arrive together.
+fn hear(connection: Str, count: Int) -> List<Text> {
+  reply = scenarios.write_bytes_until(
+    connection,
+    "",
+    1m,
+    so_far => so_far.bytes().count(byte => byte == '\n') >= count,
+  )
+  reply.bytes().utf8_lossy().lines().map(line => "{line}")
+}
+
+fn beat_of(line: Str) -> Int { line[..2].trim().to_int() else panic("that isn't a beat") }
+
+test "listeners get the score two beats a second, and the same in each cycle" {
+  with_server(() => {
+    _ = join("ann")
+    for line in ["pipe 4:3 A3", "pipe 4:30 D3 capped", "pipe 8:9 E4"] { _ = send("ann", line) }
+    written = send("ann", "score").lines()[3..].map(line => "{line}")
+
+    names: List<Text> = ["bob", "cy"]
+    since = checkpoint()
+    heard = tasks.map(names, name => {
+      expect send(name, "listen").starts_with("Listening.")
+      hear(name, 96)
+    })
+
+    expect 47_500 <= checkpoint().at - since.at <= 48_500
+
+    expect heard[0].size == 96 and heard[0] == heard[1]
+    first = beat_of(heard[0][0]) - 1
+    for index, line in heard[0] { expect line == written[(first + index) % 32] }
+  })
+}
+
+test "a listener hears a new pipe, keeps the beat when the date changes, and can hush" {
+  with_server(() => {
+    _ = join("ann")
+    _ = send("bob", "listen")
+    last = beat_of(hear("bob", 1)[0])
+    _ = send("ann", "pipe 1:9 A3")
+    scenarios.move_clock(-1h)
+
+    beats = hear("bob", 32).filter(line => not line.starts_with("*"))
+    expect beat_of(beats[0]) == last + 1
+    expect beats.filter(line => line.ends_with("A3 1:9")).map(line => beat_of(line)) == [9, 25]
+
+    expect send("bob", "hush") == "Hushed."
+    expect write_bytes("bob", "", 5s).bytes() == ""
+  })
+}
+
+test "a silent player is let go after half an hour, but a listener stays" {
+  with_server(() => {
+    _ = send("idler", "help")
+    _ = send("listener", "listen")
+    for _ in 0..4 {
+      wait(8m)
+      expect not write_bytes("listener", "", 1s).is_closed()
+    }
+
+    expect exchange("idler", "") == "! You've been quiet for a long time. Goodbye."
   })
 }

@@ -6,6 +6,8 @@ import server/listener
 import ./building { Order }
 import ./command { Command }
 import ./joining
+import ./listening { Listener }
+import ./metronome { Metronome }
 import ./name { Name }
 import ./refusal { Refusal }
 import ./score
@@ -28,19 +30,37 @@ pub const options: listener.Options = listener.Options {
 
 type Session {
   source: u64,
+  beat: Metronome,
+  listener: Listener? = none,
   builder: Name? = none,
   has_sent_command: Bool = false,
   is_over: Bool = false,
 }
 
-pub fn handle_connection(edit connection: listener.Connection) {
-  var session = Session { source: connection.source() }
+pub fn handle_connection(edit connection: listener.Connection, beat: Metronome) {
+  var session = Session { source: connection.source(), beat }
   connection.send("{greeting}\n")
   while not session.is_over {
+    connection.send(session.running_score())
+
+    // A listener may never type again. TCP keepalive drops a dead one.
+    connection.idle_timeout = if session.listener is none { options.idle_timeout } else { forever }
     connection.mark_idle()  // A shutdown doesn't wait for a connection that is between requests.
-    line = connection.read_line(max_line_size)
+    line = connection.read_line_or(max_line_size, metronome.new_beat, () => session.is_beat_due())
+      else continue
     if not line.trim().is_empty() { connection.send("{session.respond(line)}\n") }
   }
+}
+
+fn Session.is_beat_due(self) -> Bool { @listener?.is_behind(@beat.elapsed()) else false }
+
+fn Session.running_score(edit self) -> Text {
+  now = @beat.elapsed()
+  if edit @listener is some(listening) and listening.is_behind(now) {
+    return listening.catch_up(state.saved_moor(), now)
+  }
+
+  ""
 }
 
 fn Session.respond(edit self, line: [u8]) -> Text {
@@ -83,6 +103,14 @@ fn Session.run(edit self, request: Command) -> Text {
     :look(some(lane)) => view.lane_details(state.saved_moor(), lane)
     :weather => weather.chart()
     :score => score.whole_cycle(state.saved_moor())
+    :listen => {
+      if @listener is none { @listener = Listener(@beat.elapsed()) }
+      "Listening. You can still type commands, and hush stops the score.\n{score.heading}"
+    }
+    :hush => {
+      @listener = none
+      "Hushed."
+    }
     :join(name, none) => {
       key = joining.sign_up(name, @source)
       @builder = name
