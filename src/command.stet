@@ -6,6 +6,7 @@ import ./note
 import ./pipe { Length, Pipe }
 import ./refusal { Refusal }
 import ./square { Lane, Square }
+import ./weather { Beat }
 
 pub type Command =
   | help
@@ -15,6 +16,7 @@ pub type Command =
   | score
   | listen
   | hush
+  | why(Square, Beat?)
   | join(name: Name, key: Text?)
   | build(Square, Order)
 
@@ -24,6 +26,7 @@ table Verb | arguments: Str = ""    | purpose: Str {
   score    | ""                     | "show one whole cycle of the score"
   listen   | ""                     | "follow the score as it plays"
   hush     | ""                     | "stop following it"
+  why      | "SQUARE [BEAT]"        | "ask why a pipe is silent, or sings as it does"
   join     | "NAME [KEY]"           | "take a new name, or come back to yours"
   pipe     | "SQUARE SIZE [capped]" | "raise a pipe: pipe 3:5 A3, or pipe 3:5 780mm"
   shutter  | "SQUARE PERCENT"       | "raise a shutter that lets that much wind by"
@@ -55,6 +58,8 @@ pub fn parse(line: [u8]) -> Command? fails Refusal {
     (:score, []) => :score
     (:listen, []) => :listen
     (:hush, []) => :hush
+    (:why, [place]) => :why(parse_square(place), none)
+    (:why, [place, beat]) => :why(parse_square(place), parse_beat(beat))
     (:join, [name]) => :join(parse_name(name), none)
     (:join, [name, key]) => :join(parse_name(name), key)
     (:pipe, [place, size]) => :build(parse_square(place), parse_pipe(size, is_capped: false))
@@ -75,6 +80,11 @@ fn parse_name(word: Str) -> Name {
 fn parse_lane(word: Str) -> Lane {
   if word.parse_digits(10) is some(number) and Lane.of(number) is some(lane) { return lane }
   fail Refusal { reason: "A lane is a number from 1 to {square.lanes}." }
+}
+
+fn parse_beat(word: Str) -> Beat {
+  if word.parse_digits(10) is some(number) and Beat.of(number) is some(beat) { return beat }
+  fail Refusal { reason: "A beat is a number from 1 to {weather.beats}." }
 }
 
 fn parse_square(word: Str) -> Square {

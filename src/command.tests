@@ -26,6 +26,8 @@ test "a wrong argument is refused" {
     "remove",
     "look 0",
     "look 9",
+    "why 1:1 0",
+    "why 1:1 33",
     "join a_b",
     "join abcdefghijklmnopq",
   )

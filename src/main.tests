@@ -267,3 +267,15 @@ test "a silent player is let go after half an hour, but a listener stays" {
     expect exchange("idler", "") == "! You've been quiet for a long time. Goodbye."
   })
 }
+
+test "a listener can ask who silenced a pipe" {
+  with_server(() => {
+    for name in ["ann", "bob"] { _ = join(name) }
+    _ = send("ann", "pipe 1:9 A3")
+    _ = send("bob", "shutter 1:4 25")
+    _ = send("cy", "listen")
+    expect send("cy", "why 1:9").contains("It's sheltered by 1:4.")
+    expect send("cy", "why 1:9 25").contains("1:4   bob's shutter takes 20, leaving 6\nIt's silent")
+    expect send("cy", "why 1:4").contains("! There's no pipe at 1:4.")
+  })
+}

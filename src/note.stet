@@ -4,14 +4,20 @@ import ./pipe { Length, Millihertz, Pipe }
 const names: List<Text> = ["C", "C#", "D", "D#", "E", "F", "F#", "G", "G#", "A", "A#", "B"]
 const concert_a = Note { semitones: 4 * 12 + 9 }
 const concert_a_frequency = 440_000.0
+const audible_cents = 10
 
 // A note, counted up from C0.
 pub data Note { semitones: Int }
 
+// A cent is a hundredth of a semitone.
+fn cents_above_c0(frequency: Millihertz) -> Int {
+  above_a = 1_200.0 * (F64(frequency) / concert_a_frequency).log2()
+  cents = above_a.round().to_int(-100_000, 100_000) else panic("an Int spans just 64 octaves")
+  100 * concert_a.semitones + cents
+}
+
 pub fn nearest(frequency: Millihertz) -> Note {
-  above_a = 12.0 * (F64(frequency) / concert_a_frequency).log2()
-  steps = above_a.round().to_int(-1_000, 1_000) else panic("an Int spans just 64 octaves")
-  Note { semitones: concert_a.semitones + steps }
+  Note { semitones: (cents_above_c0(frequency) + 50).floor_div(100) }
 }
 
 pub fn Note.name(self) -> Text {
@@ -39,7 +45,15 @@ pub fn Note.cut_pipe(self, is_capped: Bool) -> Pipe? {
   Pipe { length: try Length.of(try length.round().to_int()), is_capped }
 }
 
-// As in "A3 (219.9 Hz)".
+// As in "A3 (219.9 Hz)" or "D2 (71.5 Hz, 47 cents flat)".
 pub fn describe(frequency: Millihertz) -> Text {
-  "{nearest(frequency).name()} ({(F64(frequency) / 1_000.0).to_fixed(1)} Hz)"
+  closest = nearest(frequency)
+  off = cents_above_c0(frequency) - 100 * closest.semitones
+  tuning = if off.abs() < audible_cents {
+    ""
+  } else {
+    ", {off.abs()} cents {if off < 0 { "flat" } else { "sharp" }}"
+  }
+
+  "{closest.name()} ({(F64(frequency) / 1_000.0).to_fixed(1)} Hz{tuning})"
 }

@@ -6,6 +6,11 @@ test "frequencies get their usual names" {
   expect nearest(452_000).name() == "A4" and nearest(454_000).name() == "A#4"
 }
 
+test "a frequency between two notes is called sharp or flat" {
+  expect describe(452_000) == "A4 (452.0 Hz, 47 cents sharp)"
+  expect describe(550_000) == "C#5 (550.0 Hz, 14 cents flat)"
+}
+
 test "sharps and flats are read, even across an octave" {
   expect parse("a4") == concert_a
   expect ["f#3", "gb3", "bb2", "b2", "cb4", "b#3"].filter_map(word => parse(word)?.name())
@@ -20,6 +25,7 @@ test "open pipes run from F1 to G#6, and capped ones an octave lower" {
     wanted = Note { semitones }
     cut = wanted.cut_pipe(is_capped) else continue
     expect nearest(cut.lowest_frequency()) == wanted
+    expect not describe(cut.lowest_frequency()).contains("cents")
     in_range.push(wanted.name())
   }
 

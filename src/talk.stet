@@ -15,6 +15,7 @@ import ./square { Square }
 import ./state
 import ./view
 import ./weather
+import ./why
 import ./wording
 
 const max_line_size = 256
@@ -111,6 +112,8 @@ fn Session.run(edit self, request: Command) -> Text {
       @listener = none
       "Hushed."
     }
+    :why(place, none) => why.whole_cycle(state.saved_moor(), place)
+    :why(place, some(beat)) => why.one_beat(state.saved_moor(), place, beat)
     :join(name, none) => {
       key = joining.sign_up(name, @source)
       @builder = name

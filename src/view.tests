@@ -30,10 +30,10 @@ test "a lane's details say what each pipe sings" {
   expect lane_details(sample(), 2).lines()[2..].join("\n") == """
     2:3   ann's open pipe of 780 mm, lowest note A3 (219.9 Hz)
           sings A3 on beats 3 11 27, and A4 on beat 19
-    2:5   ann's capped pipe of 4000 mm, lowest note F0 (21.4 Hz)
+    2:5   ann's capped pipe of 4000 mm, lowest note F0 (21.4 Hz, 31 cents flat)
           sings F0 on beats 5 21
     2:8   ann's shutter, 50% open
-    2:10  ann's open pipe of 2000 mm, lowest note F2 (85.8 Hz)
+    2:10  ann's open pipe of 2000 mm, lowest note F2 (85.8 Hz, 31 cents flat)
           never sounds
     2:12  ann's shutter, 50% open
     """

@@ -1,0 +1,117 @@
+// Explains why a pipe sounds as it does. The verdict always comes from `Moor.sound_at`, which the
+// score uses too.
+import ./moor { Moor, Sound }
+import ./note
+import ./pipe { Jumps, Knots, Pipe }
+import ./refusal { Refusal }
+import ./square { Square }
+import ./weather { Beat }
+import ./wording
+
+// Goes through every gust that crosses the pipe in a cycle.
+pub fn whole_cycle(moor: Moor, place: Square) -> Text {
+  (tower, introduction) = introduce(moor, place)
+  var lines: List<Text> = [introduction, thresholds(tower)]
+  for beat in gusty_beats(place) {
+    gust = weather.crossing(place, beat) else panic("a gusty beat has a gust")
+    wind = "{moor.wind_at(place, gust.knots)} of a {gust.name}'s {gust.knots} knots"
+    lines.push(
+      "  beat {"{beat}".pad_end(3)} {wind.pad_end(27)} {outcome(moor.sound_at(place, beat))}"
+    )
+  }
+
+  upwind = upwind_of(moor, place).map(other => other.name())
+  lines.push(
+    if upwind.is_empty() {
+      "Nothing stands upwind."
+    } else {
+      "It's sheltered by {upwind.join(", ")}."
+    }
+  )
+  lines.push("To follow one gust, add its beat: why {place.name()} BEAT")
+  lines.join("\n")
+}
+
+// Follows one gust from the edge of the moor to the pipe.
+pub fn one_beat(moor: Moor, place: Square, beat: Beat) -> Text {
+  (tower, introduction) = introduce(moor, place)
+  gust = weather.crossing(place, beat) else {
+    gusts = "Gusts cross it on {wording.beats(gusty_beats(place))}."
+    return "{introduction}\nIt's silent on beat {beat}, as no gust is there.\n{gusts}"
+  }
+
+  entry = "A {gust.name} of {gust.knots} knots enters on beat {weather.entry_beat(place, beat)}"
+  var lines: List<Text> = [introduction, "{entry}, and gets here on beat {beat}."]
+  for other in upwind_of(moor, place) {
+    work = moor.works[other]
+    arriving = moor.wind_at(other, gust.knots)
+    left = work.structure.wind_behind(arriving)
+    lines.push(
+      "  {other.name().pad_end(5)} {wording.title(work)} takes {arriving - left}, leaving {left}"
+    )
+  }
+
+  lines.push(match moor.sound_at(place, beat) {
+    none => explain_silence(tower, gust.knots, moor.wind_at(place, gust.knots))
+    some(sound) => explain_sound(tower, sound)
+  })
+
+  lines.join("\n")
+}
+
+fn introduce(moor: Moor, place: Square) -> (Pipe, Text) {
+  tower = moor.pipe_at(place) else fail Refusal { reason: "There's no pipe at {place.name()}." }
+  var text = "{place.name()} has {wording.description(moor.works[place])}."
+  if tower.is_capped {
+    uncapped = note.nearest(Pipe { ..tower, is_capped: false }.lowest_frequency()).name()
+    text.add("\nIts cap drops it an octave from {uncapped}, and allows only odd multiples.")
+  }
+
+  (tower, text)
+}
+
+fn thresholds(tower: Pipe) -> Text {
+  jump = "{jump_to(tower, 1)} and {jump_to(tower, 2)}"
+  "It speaks at {tower.knots_to_speak()} knots, and jumps to {jump}."
+}
+
+fn jump_to(tower: Pipe, jumps: Jumps) -> Text {
+  "{note.nearest(tower.tone_after(jumps).frequency).name()} at {tower.knots_for(jumps)}"
+}
+
+fn outcome(heard: Sound?) -> Text {
+  tone = heard?.tone else return "silent"
+  name = note.nearest(tone.frequency).name()
+  if tone.multiple == 1 { name } else { "{name}, overblown" }
+}
+
+fn explain_silence(tower: Pipe, unsheltered: Knots, wind: Knots) -> Text {
+  cause = if tower.tone_in(unsheltered) is none {
+    "This gust would be too weak even with nothing upwind."
+  } else {
+    "With nothing upwind, it would sound."
+  }
+
+  "It's silent: it needs {tower.knots_to_speak()} knots, and gets {wind}.\n{cause}"
+}
+
+fn explain_sound(tower: Pipe, sound: Sound) -> Text {
+  pitch = note.describe(sound.tone.frequency)
+  range = "from {tower.knots_to_speak()} to {tower.knots_for(1) - 1}"
+  wind = "It gets {sound.wind} knots, and keeps to its lowest note {range}."
+  if sound.tone.multiple == 1 { return "It sounds {pitch}, as it was built to.\n{wind}" }
+  "It sounds {pitch}, overblown to {sound.tone.multiple} times its lowest frequency.\n{wind}"
+}
+
+fn gusty_beats(place: Square) -> List<Beat> {
+  var found = List<Beat>()
+  for beat in 1..=weather.beats {
+    if weather.crossing(place, beat) is not none { found.push(beat) }
+  }
+
+  found
+}
+
+fn upwind_of(moor: Moor, place: Square) -> List<Square> {
+  moor.works.keys().filter(other => other.lane == place.lane and other.step < place.step).sorted()
+}

@@ -1,0 +1,92 @@
+import ./moor { at, moor_of, Structure }
+import ./score
+import ./square { Lane, Step }
+
+fn sample() -> Moor {
+  moor_of([
+    (at(2, 1), :tower(Pipe { length: 4_000 })),
+    (at(2, 2), :shutter(90)),
+    (at(2, 9), :tower(Pipe { length: 1_200, is_capped: true })),
+  ])
+}
+
+test "each gust of the cycle is listed, with what's left of it" {
+  expect whole_cycle(sample(), at(2, 9)) == """
+    2:9 has ann's capped pipe of 1200 mm, lowest note D2 (71.5 Hz, 47 cents flat).
+    Its cap drops it an octave from D3, and allows only odd multiples.
+    It speaks at 11 knots, and jumps to A3 at 31 and F4 at 51.
+      beat 1   9 of a puff's 16 knots      silent
+      beat 9   16 of a breeze's 26 knots   D2
+      beat 17  9 of a puff's 16 knots      silent
+      beat 25  25 of a squall's 40 knots   D2
+    It's sheltered by 2:1, 2:2.
+    To follow one gust, add its beat: why 2:9 BEAT
+    """
+}
+
+test "a silence is traced to those who took the wind" {
+  expect one_beat(sample(), at(2, 9), 17).lines()[2..].join("\n") == """
+    A puff of 16 knots enters on beat 9, and gets here on beat 17.
+      2:1   ann's open pipe takes 5, leaving 11
+      2:2   ann's shutter takes 2, leaving 9
+    It's silent: it needs 11 knots, and gets 9.
+    With nothing upwind, it would sound.
+    """
+}
+
+test "a silence may be nobody's fault" {
+  expect one_beat(sample(), at(2, 1), 9).ends_with("""
+    It's silent: it needs 18 knots, and gets 16.
+    This gust would be too weak even with nothing upwind.
+    """)
+  expect one_beat(sample(), at(2, 1), 2).ends_with("""
+    It's silent on beat 2, as no gust is there.
+    Gusts cross it on beats 1 9 17 25.
+    """)
+}
+
+test "a wrong note is put down to too much wind" {
+  expect one_beat(sample(), at(2, 1), 17).ends_with("""
+    It sounds F2 (85.8 Hz, 31 cents flat), overblown to 2 times its lowest frequency.
+    It gets 40 knots, and keeps to its lowest note from 18 to 37.
+    """)
+  expect one_beat(sample(), at(2, 1), 1)
+    .contains("It sounds F1 (42.9 Hz, 31 cents flat), as it was built to.")
+}
+
+test "only a pipe can be asked about" {
+  place = at(2, each(2, 3))
+  expect whole_cycle(sample(), place) fails Refusal { .. }
+  expect one_beat(sample(), place, 1) fails Refusal { .. }
+}
+
+// This compares the two texts that a player reads.
+test "an explanation names the note that's in the score, and is silent when the score is" (
+  lane: Lane,
+  step: Step,
+  tower: Pipe,
+  others: List<(Step, Structure)>,
+) {
+  place = at(lane, step)
+  var built = moor_of(others.map(((other, structure)) => (at(lane, other), structure)))
+  built.works[place] = moor.Work { builder: "bob", structure: :tower(tower) }
+  summary = whole_cycle(built, place).lines().map(line => line.words().list().join(" "))
+
+  for beat in 1..=32 {
+    labels = score.line_after(built, beat - 1).cut_last('|').1 else panic("a line has a roll")
+    story = one_beat(built, place, beat)
+    row = summary.first_where(line => line.starts_with("beat {beat} "))
+    match labels.split(',').first_where(label => label.ends_with(" {place.name()}")) {
+      none => {
+        expect story.contains("It's silent") and not story.contains("It sounds")
+        expect row?.ends_with("silent") else story.contains("no gust is there")
+      }
+      some(label) => {
+        name = label.trim().cut(' ').0.cut('^').0.trim_suffix("c")
+        expect story.contains("It sounds {name} (") and not story.contains("It's silent")
+        expect story.contains("overblown") == label.contains("^")
+        expect row?.trim_suffix(", overblown").ends_with(" {name}") == true
+      }
+    }
+  }
+}
