@@ -1,21 +1,25 @@
 // One listener's place in the running score.
 import ./moor { Moor }
+import ./news { News }
 import ./score
 import ./weather
 
 // Times are counts of beats since the server's first.
-pub type Listener { last_heard: Size }
+pub type Listener { last_heard: Size, changes_known: Size }
 
-pub fn Listener.new(now: Size) -> Listener { Listener { last_heard: now } }
+pub fn Listener.new(news: News, now: Size) -> Listener {
+  Listener { last_heard: now, changes_known: news.count }
+}
 
 pub fn Listener.is_behind(self, now: Size) -> Bool { @last_heard < now }
 
-// Returns a line for each beat that this listener hasn't had. One that's more than a cycle behind
-// is told so, and skips to the present.
-pub fn Listener.catch_up(edit self, moor: Moor, now: Size) -> Text {
+// Returns the news, and then a line for each beat that this listener hasn't had. One that's more
+// than a cycle behind is told so, and skips to the present.
+pub fn Listener.catch_up(edit self, moor: Moor, news: News, now: Size) -> Text {
   require @last_heard <= now
 
-  var text = ""
+  var text = news.since(@changes_known)
+  @changes_known = news.count
   if now - @last_heard > weather.beats {
     text.add("* You fell behind, and missed {now - @last_heard - 1} beats.\n")
     @last_heard = now - 1
@@ -27,11 +31,12 @@ pub fn Listener.catch_up(edit self, moor: Moor, now: Size) -> Text {
 }
 
 test "a late listener gets each beat once, and a very late one skips ahead" {
-  var listener = Listener(29)
-  expect listener.catch_up(Moor {}, 29) == ""
-  expect listener.catch_up(Moor {}, 32).lines().map(line => line[..2]) == ["31", "32", " 1"]
-  expect listener.catch_up(Moor {}, 64).lines().size == 32
-  expect listener.catch_up(Moor {}, 97)
+  var listener = Listener(News {}, 29)
+  expect listener.catch_up(Moor {}, News {}, 29) == ""
+  expect listener.catch_up(Moor {}, News {}, 32).lines().map(line => line[..2])
+    == ["31", "32", " 1"]
+  expect listener.catch_up(Moor {}, News {}, 64).lines().size == 32
+  expect listener.catch_up(Moor {}, News {}, 97)
     == "* You fell behind, and missed 32 beats.\n{score.line_after(Moor {}, 97)}\n"
   expect not listener.is_behind(97) and listener.is_behind(98)
 }

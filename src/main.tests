@@ -149,6 +149,20 @@ test "a visitor sees what's been built, from upwind to downwind" {
   })
 }
 
+test "a builder is told whose songs a change has altered" {
+  with_server(() => {
+    for name in ["ann", "bob"] { _ = join(name) }
+    expect send("ann", "pipe 7:9 A3").ends_with("\nIt sings A3 on beat 1, and A4 on beats 9 25.")
+    for line in ["pipe 7:20 C3", "pipe 6:9 A3"] { _ = send("ann", line) }
+    expect send("bob", "shutter 7:2 99") == "7:2 now has bob's shutter, 99% open."
+    expect send("bob", "shutter 7:2 30") == """
+      7:2 now has bob's shutter, 30% open.
+      Downwind, ann's open pipe at 7:9 now sings A3 on beats 9 25.
+      Downwind, ann's open pipe at 7:20 now never sounds.
+      """
+  })
+}
+
 test "nobody can change another builder's pipe" {
   with_server(() => {
     for name in ["ann", "bob"] { _ = join(name) }
@@ -246,7 +260,9 @@ test "a listener hears a new pipe, keeps the beat when the date changes, and can
     _ = send("ann", "pipe 1:9 A3")
     scenarios.move_clock(-1h)
 
-    beats = hear("bob", 32).filter(line => not line.starts_with("*"))
+    heard = hear("bob", 33)
+    expect heard[0] == "* 1:9 now has ann's open pipe of 780 mm, lowest note A3 (219.9 Hz)."
+    beats = heard[1..]
     expect beat_of(beats[0]) == last + 1
     expect beats.filter(line => line.ends_with("A3 1:9")).map(line => beat_of(line)) == [9, 25]
 

@@ -5,6 +5,7 @@ import server/store
 import ./building { Order }
 import ./moor { Moor, Work }
 import ./name { Name }
+import ./news { Change, News }
 import ./refusal { Refusal }
 import ./square { Square }
 
@@ -18,6 +19,7 @@ data Builder { key_hash: KeyHash }
 pub type State {
   builders: store.Table<Name, Builder> = store.Table(max_rows: max_builders),
   works: store.Table<Square, Work> = store.Table(max_rows: square.lanes * square.steps),
+  pub readonly news: News = News {},
 }
 
 pub State is store.Tables
@@ -73,12 +75,14 @@ pub fn State.build(edit self, builder: Name, place: Square, order: Order) {
   }
 
   standing = @works.get(place)
-  work = building.outcome(standing, builder, order) else return @works.remove(place)
+  work = building.outcome(standing, builder, order)
+  if work == standing { return }
   if standing is none and @count_works_of(builder) >= max_works_each {
     fail Refusal { reason: "You have {max_works_each} things standing. Remove one first." }
   }
 
-  @works.put(place, work)
+  if work is some(built) { @works.put(place, built) } else { @works.remove(place) }
+  @news.record(Change { builder, place, work })
 }
 
 fn State.count_works_of(self, builder: Name) -> Int {

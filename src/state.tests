@@ -20,6 +20,12 @@ test "a builder at the limit can still rebuild, and removing makes room" {
   expect state.moor().works.size == 33
 }
 
+test "an order that changes nothing isn't news" {
+  var state = with_builders()
+  for _ in 0..2 { state.build("ann", at(1, 1), shutter) }
+  expect state.news.count == 1
+}
+
 test "the store refuses to give a name a new key" {
   before = with_builders()
   var after = copy before, tx = saved_state.fake_tx("", Moment.epoch())

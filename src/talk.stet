@@ -9,14 +9,14 @@ import ./joining
 import ./listening { Listener }
 import ./metronome { Metronome }
 import ./name { Name }
+import ./news
 import ./refusal { Refusal }
 import ./score
 import ./square { Square }
-import ./state
+import ./state { database }
 import ./view
 import ./weather
 import ./why
-import ./wording
 
 const max_line_size = 256
 const greeting = "The Gale Organ. Wind is crossing the moor. Type help to begin."
@@ -58,7 +58,8 @@ fn Session.is_beat_due(self) -> Bool { @listener?.is_behind(@beat.elapsed()) els
 fn Session.running_score(edit self) -> Text {
   now = @beat.elapsed()
   if edit @listener is some(listening) and listening.is_behind(now) {
-    return listening.catch_up(state.saved_moor(), now)
+    saved = database.state()
+    return listening.catch_up(saved.moor(), saved.news, now)
   }
 
   ""
@@ -105,7 +106,7 @@ fn Session.run(edit self, request: Command) -> Text {
     :weather => weather.chart()
     :score => score.whole_cycle(state.saved_moor())
     :listen => {
-      if @listener is none { @listener = Listener(@beat.elapsed()) }
+      if @listener is none { @listener = Listener(database.state().news, @beat.elapsed()) }
       "Listening. You can still type commands, and hush stops the score.\n{score.heading}"
     }
     :hush => {
@@ -132,13 +133,13 @@ fn Session.run(edit self, request: Command) -> Text {
 }
 
 fn build(builder: Name, place: Square, order: Order) -> Text {
-  after = state.change(draft => {
+  (before, after) = state.change(draft => {
+    untouched = draft.moor()
     draft.build(builder, place, order)
-    draft.moor()
+    (untouched, draft.moor())
   })
 
-  work = after.works.get(place) else return "{place.name()} is now bare."
-  "{place.name()} now has {wording.description(work)}."
+  news.report(before, after, place)
 }
 
 fn Session.end(edit self, last_words: Str) -> Text {
