@@ -6,14 +6,24 @@ import ./refusal { Refusal }
 
 pub type Order = raise(Structure) | set_cap(is_capped: Bool) | remove
 
-// Returns what will stand on a square once `builder`'s order is carried out there.
-pub fn outcome(standing: Work?, builder: Name, order: Order) -> Work? fails Refusal {
-  // **Ownership.** Nobody can change another's work, or build in another's name.
-  claim if standing is some(work) and work.builder != builder { fails }
+// Returns what will stand on a square once `builder`'s order is carried out there. `is_ruin` says
+// whether what stands there now has been left so long that anyone may remove it.
+pub fn outcome(standing: Work?, is_ruin: Bool, builder: Name, order: Order) -> Work? fails Refusal {
+  // **Ownership.** Nobody can build in another's name, or do more to another's work than remove it
+  // once it's a ruin.
   claim if succeeds { result is none or result?.builder == builder }
+  claim if standing is some(work) and work.builder != builder {
+    succeeds == (is_ruin and order is :remove)
+  }
 
   if standing is some(work) and work.builder != builder {
-    fail Refusal { reason: "That's {work.builder}'s, so you can't change it." }
+    if not is_ruin {
+      fail Refusal { reason: "That's {work.builder}'s, so you can't change it." }
+    }
+
+    if order is not :remove {
+      fail Refusal { reason: "That's {work.builder}'s, but it's a ruin, so you may remove it." }
+    }
   }
 
   match (order, standing?.structure) {

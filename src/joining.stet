@@ -17,10 +17,12 @@ pub fn sign_up(name: Name, source: u64) -> Text {
 
   key = codec.hex(Random.bytes(key_bytes))
   key_hash = sha256.sha256(key.bytes)
-  state.change(draft => draft.add_builder(name, key_hash))
+  state.change((draft, now) => draft.add_builder(name, key_hash, now))
   key
 }
 
 pub fn sign_in(name: Name, key: Str) -> Bool {
-  database.state().is_key_of(name, sha256.sha256(key.bytes))
+  if not database.state().is_key_of(name, sha256.sha256(key.bytes)) { return false }
+  state.change((draft, now) => draft.mark_active(name, now))
+  true
 }

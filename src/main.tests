@@ -173,6 +173,24 @@ test "nobody can change another builder's pipe" {
   })
 }
 
+test "a ruin sounds until it's removed, and stops being one if its builder comes back" {
+  with_server(() => {
+    come_back = join("ann")
+    for line in ["pipe 1:1 A3", "pipe 2:1 C4"] { _ = send("ann", line) }
+    before = send("ann", "score")
+    _ = join("bob")
+    scenarios.move_clock(scenarios.day * 7)
+
+    expect send("bob", "score") == before
+    expect send("bob", "look 1").ends_with("a ruin, which anyone may remove")
+    expect send("bob", "cap 1:1") == "! That's ann's, but it's a ruin, so you may remove it."
+    expect send("bob", "remove 1:1") == "1:1 is now bare."
+
+    expect send("later", come_back) == "Welcome back, ann."
+    expect send("bob", "remove 2:1") == "! That's ann's, so you can't change it."
+  })
+}
+
 test "when several builders want one square at once, one gets it" {
   with_server(() => {
     names: List<Text> = ["ann", "bob", "cy"]

@@ -11,10 +11,12 @@ import ./square { Square }
 
 const max_builders = 100_000
 const max_works_each = 32
+const time_to_ruin = 24h * 7
 
 pub type KeyHash = [u8; 32]
 
-data Builder { key_hash: KeyHash }
+// A builder is active whenever they join or build.
+data Builder { key_hash: KeyHash, last_active: Moment }
 
 pub type State {
   builders: store.Table<Name, Builder> = store.Table(max_rows: max_builders),
@@ -37,25 +39,39 @@ pub State is saved_state.Stored {
   }
 }
 
-// Runs `apply` on a draft of the State, and waits until its edits are on disk. If it's refused,
-// they're discarded.
-pub fn change<T: Copy + Owned>(apply: pure fn(edit State) -> T fails Refusal uses nothing) -> T {
-  database.change(rules.no_caller(), (state, _) => apply(edit state))
+// Runs `apply` on a draft of the State and the time, and waits until its edits are on disk. If it's
+// refused, they're discarded.
+pub fn change<T: Copy + Owned>(
+  apply: pure fn(edit State, Moment) -> T fails Refusal uses nothing,
+) -> T {
+  database.change(rules.no_caller(), (state, tx) => apply(edit state, tx.now))
 }
 
 // ## Builders
 
-pub fn State.add_builder(edit self, name: Name, key_hash: KeyHash) {
+pub fn State.add_builder(edit self, name: Name, key_hash: KeyHash, now: Moment) {
   if @builders.has(name) {
     fail Refusal { reason: "That name is taken. If it's yours, type: join {name} KEY" }
   }
 
   if @builders.size() >= max_builders { fail Refusal { reason: "There's no room for new names." } }
-  @builders.insert(name, Builder { key_hash })
+  @builders.insert(name, Builder { key_hash, last_active: now })
 }
 
 pub fn State.is_key_of(self, name: Name, key_hash: KeyHash) -> Bool {
   @builders.get(name)?.key_hash == key_hash
+}
+
+pub fn State.mark_active(edit self, name: Name, now: Moment) {
+  was_found = @builders.update(name, builder => { builder.last_active = now })
+  if not was_found { panic("only a builder who has joined can act") }
+}
+
+// A builder who stays away leaves ruins, which go on sounding until somebody removes them. Without
+// that, the moor would fill up for good.
+pub fn State.is_ruin(self, work: Work, now: Moment) -> Bool {
+  owner = @builders.get(work.builder) else panic("a builder is never removed")
+  now - owner.last_active >= time_to_ruin
 }
 
 // ## The moor
@@ -64,18 +80,24 @@ pub fn State.moor(self) -> Moor { Moor { works: @works.all().to_map() } }
 
 pub fn saved_moor() -> Moor { database.state().moor() }
 
-pub fn State.build(edit self, builder: Name, place: Square, order: Order) {
-  // **Ownership.** An order leaves every other square alone, and other builders' works too.
+pub fn State.build(edit self, builder: Name, place: Square, order: Order, now: Moment) {
+  // **Ownership.** An order leaves every other square alone. It leaves another builder's work
+  // alone too, unless they've been away for a week.
   claim every other: Square {
     other == place or @works.get(other) == (old @works).get(other)
   }
 
   claim if (old @works).get(place) is some(work) and work.builder != builder {
     @works.get(place) == work
+      or ((old @builders).get(work.builder) is some(owner)
+        and now - owner.last_active >= 168h
+        and not @works.has(place))
   }
 
   standing = @works.get(place)
-  work = building.outcome(standing, builder, order)
+  is_ruin = standing is some(existing) and @is_ruin(existing, now)
+  work = building.outcome(standing, is_ruin, builder, order)
+  @mark_active(builder, now)
   if work == standing { return }
   if standing is none and @count_works_of(builder) >= max_works_each {
     fail Refusal { reason: "You have {max_works_each} things standing. Remove one first." }

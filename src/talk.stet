@@ -102,7 +102,11 @@ fn Session.run(edit self, request: Command) -> Text {
     :help => command.help()
     :quit => @end("The wind plays on without you.")
     :look(none) => view.map(state.saved_moor())
-    :look(some(lane)) => view.lane_details(state.saved_moor(), lane)
+    :look(some(lane)) => {
+      saved = database.state()
+      now = Clock.now()
+      view.lane_details(saved.moor(), lane, work => saved.is_ruin(work, now))
+    }
     :weather => weather.chart()
     :score => score.whole_cycle(state.saved_moor())
     :listen => {
@@ -133,9 +137,9 @@ fn Session.run(edit self, request: Command) -> Text {
 }
 
 fn build(builder: Name, place: Square, order: Order) -> Text {
-  (before, after) = state.change(draft => {
+  (before, after) = state.change((draft, now) => {
     untouched = draft.moor()
-    draft.build(builder, place, order)
+    draft.build(builder, place, order, now)
     (untouched, draft.moor())
   })
 

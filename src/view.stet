@@ -1,5 +1,5 @@
 // Draws the moor, and lists what stands in a lane.
-import ./moor { Moor }
+import ./moor { Moor, Work }
 import ./pipe { Knots }
 import ./square { Lane, Square }
 import ./weather
@@ -18,12 +18,13 @@ pub fn map(moor: Moor) -> Text {
   lines.join("\n")
 }
 
-pub fn lane_details(moor: Moor, lane: Lane) -> Text {
+pub fn lane_details(moor: Moor, lane: Lane, is_ruin: fn(Work) -> Bool) -> Text {
   var lines: List<Text> = [ruler, row(moor, lane)]
   for place, work in moor.works {
     if place.lane != lane { continue }
     lines.push("{place.name().pad_end(5)} {wording.description(work)}")
     if work.structure is :tower(_) { lines.push("      {wording.song(moor.song(place))}") }
+    if is_ruin(work) { lines.push("      a ruin, which anyone may remove") }
   }
 
   lines.join("\n")

@@ -27,7 +27,7 @@ test "the map shows what stands, and the shelter behind it" {
 }
 
 test "a lane's details say what each pipe sings" {
-  expect lane_details(sample(), 2).lines()[2..].join("\n") == """
+  expect lane_details(sample(), 2, _ => false).lines()[2..].join("\n") == """
     2:3   ann's open pipe of 780 mm, lowest note A3 (219.9 Hz)
           sings A3 on beats 3 11 27, and A4 on beat 19
     2:5   ann's capped pipe of 4000 mm, lowest note F0 (21.4 Hz, 31 cents flat)
