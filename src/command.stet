@@ -39,8 +39,16 @@ table Verb | arguments: Str = ""    | purpose: Str {
 
 fn Verb.usage(self) -> Text { "{@name} {@arguments}".trim_end() }
 
+const introduction = """
+  Gusts blow down 8 lanes of 32 steps, one step a beat, and play each pipe that
+  they pass. The square 3:5 is lane 3, step 5. A longer pipe sounds lower, and a
+  strong gust makes it jump to an overtone. Whatever you raise takes wind from
+  all that stands behind it. To start, try: join NAME, pipe 3:5 A3, listen
+  """
+
 pub fn help() -> Text {
-  Verb.all.map(verb => "  {verb.usage().pad_end(28)}{verb.purpose}").join("\n")
+  verbs = Verb.all.map(verb => "  {verb.usage().pad_end(28)}{verb.purpose}")
+  "{introduction}\n{verbs.join("\n")}"
 }
 
 // Returns none if the line doesn't begin with a command's name, and is refused if the rest of it is

@@ -39,3 +39,8 @@ test "no line makes the parser panic" (verb: Verb, place: Square, rest: Text, no
   _ = parse("{verb.name} {rest}") catch _ {}
   _ = parse("{verb.name} {place.name()} {rest}") catch _ {}
 }
+
+test "the help fits a terminal, and gives every command" {
+  expect help().lines().all(line => line.size <= 80)
+  expect Verb.all.all(verb => help().contains("\n  {verb.name} "))
+}

@@ -8,7 +8,7 @@ import ./wording
 const ruler = "step    1       5       9       13      17      21      25      29"
 const legend = """
   O open pipe, C capped pipe (o and c never sound), # shutter
-  The strongest gust left, in knots: = 30 or more, ~ 18, - 8, . too little
+  Wind, from the left: = may overblow, ~ plays any pipe, - weak, . plays none
   """
 
 pub fn map(moor: Moor) -> Text {
@@ -45,11 +45,11 @@ fn symbol(moor: Moor, place: Square) -> Text {
   }
 }
 
-// Any pipe speaks at 18 knots, and none does below 8.
+// No pipe speaks below 8 knots, every pipe does at 18, and the shortest jump at 28.
 table wind_symbol(wind: Knots) -> Str {
   0..=7   => "."
   8..=17  => "-"
-  18..=29 => "~"
+  18..=27 => "~"
   else    => "="
 }
 

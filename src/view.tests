@@ -38,3 +38,12 @@ test "a lane's details say what each pipe sings" {
     2:12  ann's shutter, 50% open
     """
 }
+
+test "the map's symbols for wind mean what the legend says" {
+  wind = each(0..=pipe.max_knots)
+  shortest = Pipe { length: pipe.min_length }.tone_in(wind)
+  longest = Pipe { length: pipe.max_length }.tone_in(wind)
+  expect (wind_symbol(wind) == ".") == (shortest is none)
+  expect (wind_symbol(wind) is "~" | "=") == (longest is not none)
+  expect (wind_symbol(wind) == "=") == (shortest is some(tone) and tone.multiple > 1)
+}
