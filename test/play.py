@@ -1,10 +1,17 @@
 #!/usr/bin/env python3
-"""Plays the built server over real sockets. The test runner sets PROGRAM and PORT."""
+"""Plays the built server over real sockets, with a full moor and a crowd of listeners.
+
+The test runner sets PROGRAM and PORT.
+"""
 import os
 import socket
 import subprocess
+import time
+from concurrent.futures import ThreadPoolExecutor
 
 PORT = int(os.environ["PORT"])
+LANES, STEPS, BEATS = 8, 32, 32
+LISTENERS = 200
 
 
 class Server:
@@ -31,18 +38,61 @@ class Player:
         assert line, "the server closed the connection"
         return line.rstrip("\n")
 
-    def send(self, line):
-        """Sends a command, and returns the first line of its reply."""
-        self.socket.sendall(f"{line}\n".encode())
-        return self.read()
+    def write(self, text):
+        self.socket.sendall(text.encode())
+
+    def ask(self, command):
+        """Returns the lines of a reply. The reply to a `hush` after it marks the end."""
+        self.write(f"{command}\nhush\n")
+        return list(iter(self.read, "Hushed."))
 
 
-with Server():
-    ann = Player()
-    assert ann.send("join ann").startswith("Welcome, ann.")
-    come_back = ann.read()
+def fill_lane(lane):
+    """Builds from downwind, so that each pipe shelters all the others. Returns the line to rejoin."""
+    builder = Player()
+    come_back = builder.ask(f"join builder-{lane}")[1]
+    for step in range(STEPS, 0, -1):
+        reply = builder.ask(f"pipe {lane}:{step} {100 + step}mm")
+        assert reply[0].startswith(f"{lane}:{step} now has"), reply
+    return come_back
+
+
+# Leaving this block kills the server.
+with Server(), ThreadPoolExecutor(LANES) as pool:
+    come_back, *_ = pool.map(fill_lane, range(1, LANES + 1))
+    score = Player().ask("score")[3:]
+    assert len(score) == BEATS and all(":" in line for line in score)
 
 with Server() as server:
-    assert Player().send(come_back) == "Welcome back, ann."
+    ann = Player()
+    assert ann.ask(come_back) == ["Welcome back, builder-1."]
+    assert ann.ask("score")[3:] == score
+    assert len(ann.ask("look")) == 1 + LANES + 2
+    assert len(ann.ask("look 8")) == 2 + 2 * STEPS
+    assert "It's silent: it needs 8 knots, and gets 0." in ann.ask("why 8:32 32")
+
+    # A web page can post to a local port, but its body mustn't run as commands.
+    page = Player()
+    page.write("POST / HTTP/1.1\r\nHost: a\r\n\r\njoin page\n")
+    assert page.lines.read() == ""
+    assert Player().ask("join page")[0].startswith("Welcome, page.")
+
+    # A client that asks for much and reads nothing mustn't hold up the listeners.
+    hog = Player()
+    hog.write("score\n" * 5_000)
+
+    listeners = [Player() for _ in range(LISTENERS)]
+    for listener in listeners:
+        listener.write("listen\n")
+    began = time.monotonic()
+    for listener in listeners:
+        heard = [listener.read() for _ in range(4 + 10)][4:]
+        first = score.index(heard[0])
+        assert heard == (score * 2)[first : first + 10], heard
+    took = time.monotonic() - began
+    assert 4 < took < 15, f"ten beats took {took:.1f} s"
+
+    hog.lines.close()
+    hog.socket.close()
     server.terminate()
     assert server.wait(10) == 0
