@@ -2,13 +2,24 @@
 
 ## Open questions
 - **Is there one moor, or one for each builder?** The brief says "a moor", and towers that steal wind only matter if it's shared, so there's one. A spiteful builder can therefore stand a shut shutter at the head of every lane. The game shows who did it, but has no moderator.
-- **Who may change what?** The brief doesn't say. A pipe or a shutter belongs to its builder, and anyone may listen.
+- **Who may change what?** The brief doesn't say. A pipe or a shutter belongs to its builder until they've been away for a week, and anyone may listen. Names cost nothing, so one person with eight of them can fill the moor.
 
 ## Rules that must always hold
 1. A pipe sounds when enough wind reaches it, and only then.
 2. A capped pipe only ever sounds an odd multiple of its lowest frequency.
-3. In the same wind, a longer pipe sounds lower.
+3. In the same wind and with the same cap, a longer pipe sounds lower.
 4. A gust never gains strength by passing a tower or a shutter.
 5. An unchanged moor plays exactly the same score each weather cycle.
 6. When I ask why, I'm told about the note that the score really has.
-7. Nobody else can change what I built while I'm still playing, and a crash doesn't lose it.
+7. Nobody else can change what I built while I've joined or built in the past week, and a crash doesn't lose it.
+
+## Other rules
+- A change is heard from the next beat, as if it had always been there, even by gusts that are partway across. `why` explains the moor as it stands now.
+- `pipe` or `shutter` on your own square replaces what's there. A tower takes wind even when its pipe is silent.
+- A pitch is named by the nearest note, and in full descriptions is called sharp or flat if it's 10 cents off or more.
+- All listeners share one beat, which starts again from 1 when the server does. One who falls more than a cycle behind is told so, and skips to the present.
+- Listeners are told of the last eight changes before each beat, and how many others there were.
+- Only joining and building keep a builder's works from ruin. Listening doesn't, and time that the server is down counts. A ruin goes on sounding, and stops being one if its builder comes back.
+- A name is 1 to 16 letters, digits or dashes, and is never freed. Its key is shown once, and can't be recovered. An address may ask for 60 new names an hour, and there's room for 100,000.
+- Capitals make no difference, and blank lines are ignored. A refusal begins with `!`, and news with `*`.
+- The connection is closed after a wrong key, a line of over 256 bytes, a first line that isn't a command, or half an hour of silence from a player who isn't listening.
