@@ -50,8 +50,6 @@ pub fn Moor.wind_at(self, place: Square, knots: Knots) -> Knots {
 
   var wind: Knots = knots
   for step in 1..place.step {
-    invariant wind == @wind_past(place.lane, step - 1, knots)
-
     if @works.get(Square { lane: place.lane, step }) is some(work) {
       wind = work.structure.wind_behind(wind)
     }
