@@ -48,7 +48,7 @@ class Player:
 
 
 def fill_lane(lane):
-    """Builds from downwind, so that each pipe shelters all the others. Returns the line to rejoin."""
+    """Builds from downwind, so each new pipe shelters the rest. Returns the line to rejoin."""
     builder = Player()
     come_back = builder.ask(f"join builder-{lane}")[1]
     for step in range(STEPS, 0, -1):
