@@ -4,13 +4,20 @@ import sha256
 import server/rate
 import ./name { Name }
 import ./refusal { Refusal }
-import ./state { database }
+import ./state { State, database }
 
 const key_bytes = 16
 const new_names = rate.Rate { name: "new names", n: 60, per: 1h }
 
 // Returns the new builder's key. `source` stands for the address that's asking.
 pub fn sign_up(name: Name, source: u64) -> Text {
+  // A name is only given out once it has been added, with the hash of the key that's returned.
+  claim if succeeds {
+    any State.add_builder(_, added, hash, _) returned _ {
+      added == name and hash == sha256.sha256(result.bytes)
+    }
+  }
+
   if not rate.spend(new_names, "{source}", 1) {
     fail Refusal { reason: "Your address has asked for too many names. Try again in an hour." }
   }
@@ -22,6 +29,15 @@ pub fn sign_up(name: Name, source: u64) -> Text {
 }
 
 pub fn sign_in(name: Name, key: Str) -> Bool {
+  // A player is let in only if this key is that name's, and then they count as active.
+  claim if succeeds and result {
+    any State.is_key_of(_, asked, hash) returned true {
+      asked == name and hash == sha256.sha256(key.bytes)
+    }
+  }
+
+  claim if succeeds and result { State.mark_active(name: name) returned _ }
+
   if not database.state().is_key_of(name, sha256.sha256(key.bytes)) { return false }
   state.change((draft, now) => draft.mark_active(name, now))
   true

@@ -7,9 +7,14 @@ import system
 import tasks
 import server/listener
 import server/saved_state
+import ./joining
 import ./metronome
 import ./state { database }
 import ./talk
+
+// Nothing builds or takes a name except by way of the two functions that claim who may.
+claim never uses state.State.build except [talk.handle_connection]
+claim never uses state.State.add_builder except [joining.sign_up]
 
 data Options is cli.Cli {
   listen: net.Address,  // where players connect

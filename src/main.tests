@@ -173,6 +173,65 @@ test "nobody can change another builder's pipe" {
   })
 }
 
+const not_joined = "! To build, first take a name: join NAME"
+const is_anns = "! That's ann's, so you can't change it."
+
+// Gives ann a pipe at 3:5, and returns her line to come back with.
+fn ann_raises_a_pipe() -> Text {
+  come_back = join("ann")
+  expect send("ann", "pipe 3:5 A3").starts_with("3:5 now has ann's")
+  come_back
+}
+
+test "a refused join leaves a stranger without a name, and a builder with their own" {
+  with_server(() => {
+    _ = ann_raises_a_pipe()
+    _ = join("bob")
+    for attempt in ["join ann", "join ANN", "join ann two keys"] {
+      for connection in ["stranger", "bob"] { expect send(connection, attempt).starts_with("! ") }
+      expect send("stranger", "remove 3:5") == not_joined
+      expect send("bob", "remove 3:5") == is_anns
+    }
+
+    expect send("bob", "shutter 1:1 50") == "1:1 now has bob's shutter, 50% open."
+  })
+}
+
+test "an order that's sent along with a wrong key isn't carried out" {
+  with_server(() => {
+    _ = ann_raises_a_pipe()
+    reply = write_bytes("thief", "join {each("ann", "nobody")} 00\nremove 3:5\n", 1s)
+    expect reply.bytes() == "{greeting}! That isn't the key to that name.\n" and reply.is_closed()
+    expect send("later", "look 3").contains("3:5   ann's open pipe")
+  })
+}
+
+test "a join that's over the limit, or can't be saved, gives no name" {
+  with_server(() => {
+    come_back = ann_raises_a_pipe()
+    set_disk_fault(:full)
+    for attempt in ["join bob", "{come_back}"] {
+      expect send("stranger", attempt).starts_with("! That couldn't be saved")
+      expect send("stranger", "remove 3:5") == not_joined
+    }
+
+    set_disk_fault(:ok)
+    for _ in 0..60 { _ = send("stranger", "join ann") }
+    expect send("stranger", "join ann").starts_with("! Your address has asked for too many names.")
+    expect send("stranger", "remove 3:5") == not_joined
+  })
+}
+
+test "a connection that takes a second name gives up the first" {
+  with_server(() => {
+    come_back = ann_raises_a_pipe()
+    expect send("ann", "join cy").starts_with("Welcome, cy.")
+    expect send("ann", "remove 3:5") == is_anns
+    expect send("ann", come_back) == "Welcome back, ann."
+    expect send("ann", "remove 3:5") == "3:5 is now bare."
+  })
+}
+
 test "a ruin sounds until it's removed, and stops being one if its builder comes back" {
   with_server(() => {
     come_back = join("ann")

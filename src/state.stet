@@ -50,6 +50,14 @@ pub fn change<T: Copy + Owned>(
 // ## Builders
 
 pub fn State.add_builder(edit self, name: Name, key_hash: KeyHash, now: Moment) {
+  // A name is given out exactly when it's free and there's room, and no other name is touched.
+  claim succeeds == (not (old @builders).has(name) and (old @builders).size() < 100_000)
+  claim if succeeds {
+    @builders.get(name) == Builder { key_hash, last_active: now }
+  }
+
+  claim @builders.differs_only_at(old @builders, name)
+
   if @builders.has(name) {
     fail Refusal { reason: "That name is taken. If it's yours, type: join {name} KEY" }
   }
@@ -59,6 +67,8 @@ pub fn State.add_builder(edit self, name: Name, key_hash: KeyHash, now: Moment) 
 }
 
 pub fn State.is_key_of(self, name: Name, key_hash: KeyHash) -> Bool {
+  claim result == (@builders.get(name) is some(builder) and builder.key_hash == key_hash)
+
   @builders.get(name)?.key_hash == key_hash
 }
 

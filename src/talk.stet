@@ -39,9 +39,14 @@ type Session {
 }
 
 pub fn handle_connection(edit connection: listener.Connection, beat: Metronome) {
+  // **Identity.** A connection only builds under a name that it was given, or showed the key to.
+  claim before state.State.build(_, builder, _, _, _) { has_joined_as(builder) }
+
   var session = Session { source: connection.source(), beat }
   connection.send("{greeting}\n")
   while not session.is_over {
+    invariant if session.builder is some(builder) { has_joined_as(builder) }
+
     connection.send(session.running_score())
 
     // A listener may never type again. TCP keepalive drops a dead one.
@@ -51,6 +56,10 @@ pub fn handle_connection(edit connection: listener.Connection, beat: Metronome) 
       else continue
     if not line.trim().is_empty() { connection.send("{session.respond(line)}\n") }
   }
+}
+
+spec fn has_joined_as(builder: Name) -> Bool {
+  joining.sign_up(name: builder) returned _ or joining.sign_in(name: builder) returned true
 }
 
 fn Session.is_beat_due(self) -> Bool { @listener?.is_behind(@beat.elapsed()) else false }
