@@ -6,6 +6,29 @@ import ./refusal { Refusal }
 
 pub type Order = raise(Structure) | set_cap(is_capped: Bool) | remove
 
+// Whether `after` is what a builder who gave this order asked for, on a square that had `before`.
+pub spec fn Order.is_fulfilled(self, builder: Name, before: Work?, after: Work?) -> Bool {
+  match self {
+    :raise(structure) =>
+      after is some(work) and work.builder == builder and work.structure == structure
+    :set_cap(is_capped) => before?.structure is some(:tower(was))
+      and after?.builder == builder
+      and after?.structure is some(:tower(pipe))
+      and pipe.length == was.length
+      and pipe.is_capped == is_capped
+    :remove => after is none
+  }
+}
+
+// Whether this order makes sense on a square that has `standing`, whoever built that.
+pub spec fn Order.suits(self, standing: Work?) -> Bool {
+  match self {
+    :raise(_) => true
+    :set_cap(_) => standing?.structure is some(:tower(_))
+    :remove => standing is not none
+  }
+}
+
 // Returns what will stand on a square once `builder`'s order is carried out there. `is_ruin` says
 // whether what stands there now has been left so long that anyone may remove it.
 pub fn outcome(standing: Work?, is_ruin: Bool, builder: Name, order: Order) -> Work? fails Refusal {
@@ -15,6 +38,10 @@ pub fn outcome(standing: Work?, is_ruin: Bool, builder: Name, order: Order) -> W
   claim if standing is some(work) and work.builder != builder {
     succeeds == (is_ruin and order is :remove)
   }
+
+  // On a bare square or one's own, any order that makes sense is accepted.
+  claim if standing is none or standing?.builder == builder { succeeds == order.suits(standing) }
+  claim if succeeds { order.is_fulfilled(builder, standing, result) }
 
   if standing is some(work) and work.builder != builder {
     if not is_ruin {

@@ -6,6 +6,20 @@ test "a pipe is given by its note or by its length" {
     == :build(at(3, 5), :raise(:tower(Pipe { length: 390, is_capped: true })))
 }
 
+test "any order that's typed is read as that order, for that square" (place: Square, order: Order) {
+  name = "{place.lane}:{place.step}"
+  line = match order {
+    :raise(:tower(tower)) =>
+      "pipe {name} {tower.length}mm {if tower.is_capped { "capped" } else { "" }}"
+    :raise(:shutter(opening)) => "shutter {name} {opening}"
+    :set_cap(true) => "cap {name}"
+    :set_cap(false) => "uncap {name}"
+    :remove => "remove {name}"
+  }
+
+  expect parse(line) == :build(place, order)
+}
+
 test "the ends of each range are accepted" {
   line = each("pipe 1:1 100mm", "pipe 8:32 4000mm", "shutter 1:1 0", "shutter 1:1 100%")
   expect parse(line) is some(:build(_, _))

@@ -86,7 +86,12 @@ pub fn State.is_ruin(self, work: Work, now: Moment) -> Bool {
 
 // ## The moor
 
-pub fn State.moor(self) -> Moor { Moor { works: @works.all().to_map() } }
+pub fn State.moor(self) -> Moor {
+  // The moor that players see and hear has the saved works, and no others.
+  claim every place: Square { result.works.get(place) == @works.get(place) }
+
+  Moor { works: @works.all().to_map() }
+}
 
 pub fn saved_moor() -> Moor { database.state().moor() }
 
@@ -104,6 +109,19 @@ pub fn State.build(edit self, builder: Name, place: Square, order: Order, now: M
         and not @works.has(place))
   }
 
+  // An accepted order leaves what was asked for on its square, and a refused one, what was there.
+  claim if succeeds {
+    order.is_fulfilled(builder, (old @works).get(place), @works.get(place))
+  } else {
+    @works.get(place) == (old @works).get(place)
+  }
+
+  // A fair order is accepted. The limit of 32 only stops a builder from taking another square.
+  claim match (old @works).get(place) {
+    none => succeeds == (order is :raise(_) and (old self).count_works_of(builder) < 32)
+    some(work) => work.builder != builder or succeeds == order.suits(work)
+  }
+
   standing = @works.get(place)
   is_ruin = standing is some(existing) and @is_ruin(existing, now)
   work = building.outcome(standing, is_ruin, builder, order)
@@ -118,5 +136,7 @@ pub fn State.build(edit self, builder: Name, place: Square, order: Order, now: M
 }
 
 fn State.count_works_of(self, builder: Name) -> Int {
+  claim result == @works.entries().count(((_, work)) => work.builder == builder)
+
   @works.all().values().count(work => work.builder == builder)
 }

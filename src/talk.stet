@@ -107,6 +107,18 @@ fn Session.unknown_command(edit self) -> Text {
 }
 
 fn Session.run(edit self, request: Command) -> Text {
+  // Only an order builds. It's passed on as it was given, under the connection's present name, and
+  // it's only confirmed if it was accepted.
+  claim before state.State.build(_, builder, place, order, _) {
+    request == :build(place, order) and builder == old @builder
+  }
+
+  claim if succeeds and request is :build(_, _) { state.State.build returned _ }
+
+  // Only a join that's accepted changes the connection's name.
+  claim if fails { @builder == old @builder }
+  claim @builder == old @builder or (@builder is some(name) and has_joined_as(name))
+
   match request {
     :help => command.help()
     :quit => @end("The wind plays on without you.")
