@@ -250,6 +250,17 @@ test "a ruin sounds until it's removed, and stops being one if its builder comes
   })
 }
 
+test "coming back while the date is set wrong doesn't cut a builder's week short" {
+  with_server(() => {
+    come_back = ann_raises_a_pipe()
+    _ = join("bob")
+    scenarios.move_clock(scenarios.day * -8)
+    expect send("later", come_back) == "Welcome back, ann."
+    scenarios.move_clock(scenarios.day * 8)
+    expect send("bob", "remove 3:5") == is_anns
+  })
+}
+
 test "when several builders want one square at once, one gets it" {
   with_server(() => {
     names: List<Text> = ["ann", "bob", "cy"]

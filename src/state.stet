@@ -72,8 +72,14 @@ pub fn State.is_key_of(self, name: Name, key_hash: KeyHash) -> Bool {
   @builders.get(name)?.key_hash == key_hash
 }
 
+// The later time is kept, or a clock that's been set back could turn fresh works into ruins.
 pub fn State.mark_active(edit self, name: Name, now: Moment) {
-  was_found = @builders.update(name, builder => { builder.last_active = now })
+  claim (old @builders).get(name) is some(was)
+    and @builders.get(name) == Builder { ..was, last_active: max(was.last_active, now) }
+  claim @builders.differs_only_at(old @builders, name)
+
+  was_found =
+    @builders.update(name, builder => { builder.last_active = max(builder.last_active, now) })
   if not was_found { panic("only a builder who has joined can act") }
 }
 
