@@ -35,8 +35,37 @@ pub State is saved_state.Stored {
       before.builders,
       (_, was, now) => was is none or was?.key_hash == now?.key_hash,
     )
-    tx.guard_rule("a name never passes to someone else", keys_are_fixed)
+    kept_keys_are_fixed = tx.keeps_rule("a name never passes to someone else", keys_are_fixed)
+    proved require kept_keys_are_fixed
+
+    activity_is_remembered = after.builders.all_changes(
+      before.builders,
+      (_, was, now) => match (was, now) {
+        (some(earlier), some(later)) => earlier.last_active <= later.last_active
+        else => true
+      },
+    )
+    kept_activity_is_remembered =
+      tx.keeps_rule("a builder's week is never cut short", activity_is_remembered)
+    proved require kept_activity_is_remembered
+
+    spares_the_absent = after.works.all_changes(
+      before.works,
+      (_, was, now) => is_fair_to_builder(before, after, was, now, tx.now),
+    )
+    kept_spares_the_absent = tx.keeps_rule("an absent builder loses only ruins", spares_the_absent)
+    proved require kept_spares_the_absent
   }
+}
+
+// Whether a change at `time` may turn the work `was` into `now`. The store isn't told who is
+// acting, but a change marks them as active. This doesn't call `is_ruin`, so that a slip there
+// can't change the rule too.
+fn is_fair_to_builder(before: State, after: State, was: Work?, now: Work?, time: Moment) -> Bool {
+  name = was?.builder else return true
+  if now is some(rebuilt) and rebuilt.builder != name { return false }
+  if after.builders.get(name) is some(owner) and owner.last_active >= time { return true }
+  now is none and before.builders.get(name) is some(absent) and time - absent.last_active >= 168h
 }
 
 // Runs `apply` on a draft of the State and the time, and waits until its edits are on disk. If it's
@@ -122,10 +151,19 @@ pub fn State.build(edit self, builder: Name, place: Square, order: Order, now: M
     @works.get(place) == (old @works).get(place)
   }
 
+  // Building keeps the builder's works from ruin, and nobody else's.
+  claim if succeeds {
+    @builders.get(builder) is some(row) and row.last_active >= now
+  }
+
+  claim @builders.differs_only_at(old @builders, builder)
+
   // A fair order is accepted. The limit of 32 only stops a builder from taking another square.
   claim match (old @works).get(place) {
     none => succeeds == (order is :raise(_) and (old self).count_works_of(builder) < 32)
-    some(work) => work.builder != builder or succeeds == order.suits(work)
+    some(work) if work.builder == builder => succeeds == order.suits(work)
+    some(work) => (old @builders).get(work.builder) is some(owner)
+      and succeeds == (order is :remove and now - owner.last_active >= 168h)
   }
 
   standing = @works.get(place)

@@ -37,10 +37,65 @@ test "a work is a ruin from a week after its builder last built, and not if the 
   expect state.moor().works.keys() == [at(1, 2)]
 }
 
-test "the store refuses to give a name a new key" {
-  before = with_builders()
-  var after = copy before, tx = saved_state.fake_tx("", Moment.epoch())
-  _ = after.builders.update("ann", builder => { builder.key_hash = [3; 32] })
+test "there's room for 100,000 names" {
+  var state = with_builders()
+  for i in 2..100_000 { state.add_builder("name-{i}", [0; 32], start) }
+  expect state.add_builder("late", [0; 32], start) fails Refusal {
+    reason: "There's no room for new names.",
+  }
+}
+
+// ## The store's rules
+
+// Returns the rule that's broken if `change` is made at `now`, after ann has built at 1:1.
+fn broken_rule(now: Moment, change: fn(edit State)) -> Text? {
+  var before = with_builders()
+  before.build("ann", at(1, 1), shutter, start)
+  var after = copy before, tx = saved_state.fake_tx("", now)
+  change(edit after)
   saved_state.run_rules(before, after, edit tx)
-  expect tx.broken_rule is not none
+  (try tx.broken_rule).text()
+}
+
+test "the store refuses to give a name a new key" {
+  broken = broken_rule(start, state => {
+    _ = state.builders.update("ann", builder => { builder.key_hash = [3; 32] })
+  })
+
+  expect broken == "a name never passes to someone else"
+}
+
+test "the store refuses to free a name" {
+  expect broken_rule(start, state => state.builders.remove("bob"))
+    == "a name never passes to someone else"
+}
+
+test "the store refuses to forget that a builder was active" {
+  broken = broken_rule(start, state => {
+    _ = state.builders.update("ann", builder => { builder.last_active = start - 1ms })
+  })
+
+  expect broken == "a builder's week is never cut short"
+}
+
+test "the store lets a change that isn't the builder's do nothing but remove a ruin" {
+  rule = "an absent builder loses only ruins"
+  expect broken_rule(start + 168h - 1ms, state => state.works.remove(at(1, 1))) == rule
+  expect broken_rule(start + 168h, state => state.works.remove(at(1, 1))) is none
+
+  work = Work { builder: each("ann", "bob"), structure: :shutter(0) }
+  expect broken_rule(start + each(1ms, 168h), state => state.works.put(at(1, 1), work)) == rule
+}
+
+test "the store lets a builder change their own work, but not give it away" {
+  now = start + 1h
+  expect broken_rule(now, state => state.build("ann", at(1, 1), :raise(:shutter(0)), now)) is none
+  expect broken_rule(now, state => state.build("ann", at(1, 1), :remove, now)) is none
+
+  broken = broken_rule(now, state => {
+    state.mark_active("ann", now)
+    state.works.put(at(1, 1), Work { builder: "bob", structure: :shutter(50) })
+  })
+
+  expect broken == "an absent builder loses only ruins"
 }
