@@ -30,6 +30,14 @@ pub fn Structure.wind_behind(self, wind: Knots) -> Knots {
   claim result <= wind
   claim if self is :tower(_) and wind > 0 { result < wind }
 
+  // It takes no more than its share, apart from rounding down to whole knots.
+  spec percent_taken = match self {
+    :tower(pipe) => 8 + pipe.length / 200
+    :shutter(opening) => 100 - opening
+  }
+
+  claim 100 * result <= wind * (100 - percent_taken) < 100 * (result + 1)
+
   wind * @lets_by() / 100
 }
 
@@ -115,6 +123,11 @@ proof fn shelters(before: Moor, after: Moor, site: Square, lane: Lane, passed: I
 // ## Sound
 
 pub fn Moor.pipe_at(self, place: Square) -> Pipe? {
+  claim match @works.get(place)?.structure {
+    some(:tower(pipe)) => result == pipe
+    else => result is none
+  }
+
   :tower(pipe) = (try @works.get(place)).structure else return none
   pipe
 }
@@ -129,6 +142,14 @@ pub fn Moor.sound_at(self, place: Square, beat: Beat) -> Sound? {
     result is none
   }
 
+  // The score and `why` describe a sound from these fields.
+  claim if result is some(sound) {
+    sound.place == place
+      and sound.is_capped == @pipe_at(place)?.is_capped
+      and weather.crossing(place, beat) is some(gust)
+      and sound.wind == @wind_at(place, gust.knots)
+  }
+
   pipe = try @pipe_at(place)
   gust = try weather.crossing(place, beat)
   wind = @wind_at(place, gust.knots)
@@ -136,10 +157,14 @@ pub fn Moor.sound_at(self, place: Square, beat: Beat) -> Sound? {
 }
 
 pub fn Moor.sounds_on(self, beat: Beat) -> List<Sound> {
-  // A beat has every pipe that sounds on it, and nothing else.
+  // A beat has every pipe that sounds on it, once, and nothing else.
   claim every sound in result { @sound_at(sound.place, beat) == sound }
   claim every place: Square {
     if @sound_at(place, beat) is some(sound) { result.has(sound) }
+  }
+
+  claim every i in 0..result.size {
+    every j in 0..i { result[j].place != result[i].place }
   }
 
   @works.keys().filter_map(place => @sound_at(place, beat))
@@ -147,6 +172,11 @@ pub fn Moor.sounds_on(self, beat: Beat) -> List<Sound> {
 
 // The beats on which the pipe at `place` sounds, in order, and what it sounds on each.
 pub fn Moor.song(self, place: Square) -> List<(Beat, Tone)> {
+  claim every (beat, tone) in result { @sound_at(place, beat)?.tone == tone }
+  claim every beat: Beat {
+    if @sound_at(place, beat) is some(sound) { result.has((beat, sound.tone)) }
+  }
+
   var song = List<(Beat, Tone)>()
   for beat in 1..=weather.beats {
     if @sound_at(place, beat) is some(sound) { song.push((beat, sound.tone)) }

@@ -21,12 +21,21 @@ pub data Tone { multiple: Int, frequency: Millihertz }
 
 // An open pipe holds half a wave, and a capped one a quarter.
 pub fn Pipe.lowest_frequency(self) -> Millihertz {
+  // Sound covers 343 meters a second, and the frequency is rounded down.
+  spec wave = if @is_capped { 4 * @length } else { 2 * @length }
+  claim result * wave <= 343_000_000 < (result + 1) * wave
+
   wavelength = @length * (if @is_capped { 4 } else { 2 })
   1_000 * speed_of_sound / wavelength
 }
 
 // The least wind in which the pipe speaks. A longer pipe has more air to move.
-pub fn Pipe.knots_to_speak(self) -> Knots { 8 + @length / 400 }
+pub fn Pipe.knots_to_speak(self) -> Knots {
+  // It's 8 knots, and 1 more for each whole 400 mm.
+  claim (result - 8) * 400 <= @length < (result - 7) * 400
+
+  8 + @length / 400
+}
 
 // The least wind in which the pipe has jumped that many times.
 pub fn Pipe.knots_for(self, jumps: Jumps) -> Int { @knots_to_speak() + jumps * knots_per_jump }
