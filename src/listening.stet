@@ -18,6 +18,12 @@ pub fn Listener.is_behind(self, now: Size) -> Bool { @last_heard < now }
 pub fn Listener.catch_up(edit self, moor: Moor, news: News, now: Size) -> Text {
   require @last_heard <= now
 
+  // No beat is left out, repeated or out of order, unless more than a cycle's worth are owed.
+  claim @last_heard == now
+  claim if now - old @last_heard <= 32 {
+    result == news.since(old @changes_known) + lines_between(moor, old @last_heard, now)
+  }
+
   var text = news.since(@changes_known)
   @changes_known = news.count
   if now - @last_heard > weather.beats {
@@ -28,6 +34,14 @@ pub fn Listener.catch_up(edit self, moor: Moor, news: News, now: Size) -> Text {
   for elapsed in @last_heard + 1..=now { text.add("{score.line_after(moor, elapsed)}\n") }
   @last_heard = now
   text
+}
+
+// The score's lines after the beat `heard`, up to and including `now`.
+spec fn lines_between(moor: Moor, heard: Size, now: Size) -> [u8] {
+  decreases now
+
+  if now <= heard { return [] }
+  lines_between(moor, heard, now - 1) + score.line_after(moor, now) + "\n"
 }
 
 test "a late listener gets each beat once, and a very late one skips ahead" {

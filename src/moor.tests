@@ -1,3 +1,5 @@
+import random
+
 pub fn moor_of(structures: [(Square, Structure)]) -> Moor {
   var built = Moor {}
   for (place, structure) in structures { built.works[place] = Work { builder: "ann", structure } }
@@ -5,6 +7,32 @@ pub fn moor_of(structures: [(Square, Structure)]) -> Moor {
 }
 
 pub fn at(lane: Lane, step: Step) -> Square { Square { lane, step } }
+
+// A moor with works in every lane, from a few to one on each square. They're put there in no order,
+// and most let so much by that the wind carries a long way.
+pub fn scattered_moor(seed: u64) -> Moor {
+  var rng = random.new(seed), structures = List<(Square, Structure)>()
+  crowding = 1 + rng.below(8)
+  for lane in 1..=8 {
+    for step in 1..=32 {
+      if rng.below(8) >= crowding { continue }
+      length = 100 + rng.below(if rng.below(4) == 0 { 3_901 } else { 300 })
+      structures.push(
+        (
+          at(lane, step),
+          match rng.below(8) {
+            0 => :shutter(rng.below(101))
+            1 | 2 => :shutter(100)
+            else => :tower(Pipe { length, is_capped: rng.below(2) == 0 })
+          },
+        )
+      )
+    }
+  }
+
+  rng.shuffle(edit structures)
+  moor_of(structures)
+}
 
 const meter: Structure = :tower(Pipe { length: 1_000 })
 
@@ -29,7 +57,7 @@ test "a pipe that the gale overblows comes down to its own note behind a shutter
 
 // A plain model, which blows each gust across the moor a beat at a time and shares no arithmetic
 // with the code. Returns the step, the wind and the multiple of each sound on each beat.
-fn blow(built: Moor, lane: Lane, beats: Int) -> List<List<(Int, Int, Int)>> {
+pub fn blow(built: Moor, lane: Lane, beats: Int) -> List<List<(Int, Int, Int)>> {
   var air = List.filled(32, 0), heard = List<List<(Int, Int, Int)>>()
   for elapsed in 0..beats {
     _ = air.pop()

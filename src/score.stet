@@ -1,6 +1,7 @@
 // Writes the score as a piano roll, with a line for each beat and low notes on the left.
 import ./moor { Moor, Sound }
 import ./note
+import ./square { Square }
 import ./weather { Beat }
 
 // Each column is a whole tone, from C1 to C7. The few notes beyond those are drawn at the edges.
@@ -15,13 +16,21 @@ pub const heading = """
   """
 
 pub fn whole_cycle(moor: Moor) -> Text {
+  // Under its heading, it has the 32 lines that a listener gets in a cycle.
+  claim result
+    == ([heading] + range_list(0, 32).map(elapsed => line_after(moor, elapsed))).join("\n")
+
   var lines: List<Text> = [heading]
   for elapsed in 0..weather.beats { lines.push(line_after(moor, elapsed)) }
   lines.join("\n")
 }
 
 // The line that listeners get, once `elapsed` beats have gone by since the first.
-pub fn line_after(moor: Moor, elapsed: Size) -> Text { line(moor, weather.beat_after(elapsed)) }
+pub fn line_after(moor: Moor, elapsed: Size) -> Text {
+  claim result == line(moor, elapsed % 32 + 1)
+
+  line(moor, weather.beat_after(elapsed))
+}
 
 // **The loop.** An unchanged moor gives the same line at the same point of any two cycles.
 pub proof fn every_cycle_is_the_same(moor: Moor, earlier: Size, later: Size) {
@@ -31,9 +40,34 @@ pub proof fn every_cycle_is_the_same(moor: Moor, earlier: Size, later: Size) {
 }
 
 fn line(moor: Moor, beat: Beat) -> Text {
-  sounds = moor.sounds_on(beat).sorted_by(sound => sound.tone.frequency)
-  labels = sounds.map(sound => label(sound)).join(", ")
-  "{"{beat}".pad_start(2)} |{roll(sounds, beat)}| {labels}".trim_end()
+  // **Enough wind, as it's printed.** A line ends with a label for each sound of its beat, however
+  // many there are, and has nothing else after the roll.
+  spec heard = low_to_high(moor, beat)
+  claim result
+    == if heard.is_empty() {
+      beat_and_roll(heard, beat)
+    } else {
+      beat_and_roll(heard, beat) + " " + heard.map(sound => label(sound)).join(", ")
+    }
+
+  claim every place: Square {
+    if moor.sound_at(place, beat) is some(sound) { result.contains(label(sound)) }
+  }
+
+  sounds = low_to_high(moor, beat)
+  if sounds.is_empty() { return beat_and_roll(sounds, beat) }
+  "{beat_and_roll(sounds, beat)} {sounds.map(sound => label(sound)).join(", ")}"
+}
+
+fn low_to_high(moor: Moor, beat: Beat) -> List<Sound> {
+  claim is_permutation(result, moor.sounds_on(beat))
+  claim every i in 1..result.size { result[i - 1].tone.frequency <= result[i].tone.frequency }
+
+  moor.sounds_on(beat).sorted_by(sound => sound.tone.frequency)
+}
+
+fn beat_and_roll(sounds: [Sound], beat: Beat) -> Text {
+  "{"{beat}".pad_start(2)} |{roll(sounds, beat)}|"
 }
 
 fn roll(sounds: [Sound], beat: Beat) -> Text {
@@ -53,6 +87,8 @@ fn mark(sound: Sound) -> Text {
 }
 
 fn label(sound: Sound) -> Text {
+  claim result.ends_with(" {sound.place.lane}:{sound.place.step}")
+
   voice = if sound.is_capped { "c" } else { "" }
   jump = if sound.tone.multiple > 1 { "^{sound.tone.multiple}" } else { "" }
   "{note.nearest(sound.tone.frequency).name()}{voice}{jump} {sound.place.name()}"

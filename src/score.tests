@@ -1,4 +1,4 @@
-import ./moor { at, moor_of }
+import ./moor { at, blow, moor_of, scattered_moor, Structure }
 import ./pipe { Pipe }
 
 test "a line shows each note's pitch, voice and square, from low to high" {
@@ -23,4 +23,65 @@ test "notes beyond the roll are drawn at its edges, and keep their names" {
     (at(8, 1), :tower(Pipe { length: 100 })),
   ])
   expect line_after(extremes, 0) == " 1 |C...................................^| F0c 1:1, E8^3 8:1"
+}
+
+// The labels that each beat of a cycle should have, by the plain model in moor.tests.
+pub fn modeled_labels(built: Moor) -> List<List<Text>> {
+  var beats = List.filled(32, List<(Int, Text)>())
+  for lane in 1..=8 {
+    for index, sounds in blow(built, lane, 64)[32..] {
+      for (step, _, multiple) in sounds {
+        :tower(tower) = built.works[at(lane, step)].structure else panic("only a pipe sounds")
+        frequency =
+          multiple * (343_000_000 / (tower.length * (if tower.is_capped { 4 } else { 2 })))
+        var text = note.nearest(frequency).name()
+        if tower.is_capped { text.add("c") }
+        if multiple > 1 { text.add("^{multiple}") }
+        beats[index].push((frequency, "{text} {lane}:{step}"))
+      }
+    }
+  }
+
+  beats.map(sounds => sounds.sorted_by(sound => sound.0).map(sound => sound.1))
+}
+
+// Reads the labels back from a line of the score.
+pub fn labels_in(printed: Str) -> List<Text> {
+  labels = printed.cut_last('|').1 else panic("a line has a roll")
+  if labels.is_empty() { [] } else { labels.split(',').map(label => "{label.trim()}") }
+}
+
+test "the printed score of any moor has each sound once, and a mark for each pitch" (seed: u64) {
+  built = scattered_moor(seed)
+  expected = modeled_labels(built)
+  for index, printed in whole_cycle(built).lines()[3..] {
+    expect printed[..2].trim() == "{index + 1}"
+    expect labels_in(printed).sorted() == expected[index].sorted()
+
+    drawn = expected[index].map(label => {
+      name = label.cut(' ').0.cut('^').0.trim_suffix("c").lower_ascii()
+      pitch = note.parse(name) else panic("a label begins with a note")
+      ((pitch.semitones - 12) / 2).clamp(0, 36)
+    })
+
+    for column, cell in printed[4..41].bytes {
+      expect (cell is 'O' | 'C' | '^') == drawn.has(column)
+    }
+  }
+}
+
+test "a beat on which every gust meets a pipe lists them all" {
+  var structures = List<(Square, Structure)>()
+  for lane in 1..=8 {
+    for step in 1..=32 {
+      place = at(lane, step)
+      if weather.crossing(place, 1) is not none {
+        structures.push((place, :tower(Pipe { length: 100 })))
+      }
+    }
+  }
+
+  built = moor_of(structures)
+  labels = labels_in(line_after(built, 0))
+  expect labels.size > 32 and labels == modeled_labels(built)[0]
 }
