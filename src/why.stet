@@ -10,15 +10,17 @@ import ./wording
 
 // Goes through every gust that crosses the pipe in a cycle.
 pub fn whole_cycle(moor: Moor, place: Square) -> Text {
+  // **Why.** Any pipe can be asked about, and the answer has a row for each gust.
+  claim succeeds == (moor.pipe_at(place) is not none)
+  claim if succeeds {
+    every beat: Beat {
+      if weather.crossing(place, beat) is not none { result.contains(gust_row(moor, place, beat)) }
+    }
+  }
+
   (tower, introduction) = introduce(moor, place)
   var lines: List<Text> = [introduction, thresholds(tower)]
-  for beat in gusty_beats(place) {
-    gust = weather.crossing(place, beat) else panic("a gusty beat has a gust")
-    wind = "{moor.wind_at(place, gust.knots)} of a {gust.name}'s {gust.knots} knots"
-    lines.push(
-      "  beat {"{beat}".pad_end(3)} {wind.pad_end(27)} {outcome(moor.sound_at(place, beat))}"
-    )
-  }
+  lines.append(gusty_beats(place).map(beat => gust_row(moor, place, beat)))
 
   upwind = upwind_of(moor, place).map(other => other.name())
   lines.push(
@@ -32,8 +34,30 @@ pub fn whole_cycle(moor: Moor, place: Square) -> Text {
   lines.join("\n")
 }
 
+fn gust_row(moor: Moor, place: Square, beat: Beat) -> Text {
+  // A row ends with the note that the score has on that beat, or says that there's none.
+  claim match moor.sound_at(place, beat)?.tone {
+    none => result.ends_with(" silent")
+    some(tone) if tone.multiple == 1 => result.ends_with(" {note.nearest(tone.frequency).name()}")
+    some(tone) => result.ends_with(" {note.nearest(tone.frequency).name()}, overblown")
+  }
+
+  gust = weather.crossing(place, beat) else panic("a gusty beat has a gust")
+  wind = "{moor.wind_at(place, gust.knots)} of a {gust.name}'s {gust.knots} knots"
+  "  beat {"{beat}".pad_end(3)} {wind.pad_end(27)} {outcome(moor.sound_at(place, beat))}"
+}
+
 // Follows one gust from the edge of the moor to the pipe.
 pub fn one_beat(moor: Moor, place: Square, beat: Beat) -> Text {
+  // **Why.** The answer gives the pitch that the score has on that beat, or says that there's none.
+  claim succeeds == (moor.pipe_at(place) is not none)
+  claim if succeeds {
+    match moor.sound_at(place, beat) {
+      some(sound) => result.contains("It sounds {note.describe(sound.tone.frequency)}")
+      none => result.contains("It's silent")
+    }
+  }
+
   (tower, introduction) = introduce(moor, place)
   gust = weather.crossing(place, beat) else {
     gusts = "Gusts cross it on {wording.beats(gusty_beats(place))}."
@@ -104,6 +128,10 @@ fn explain_sound(tower: Pipe, sound: Sound) -> Text {
 }
 
 fn gusty_beats(place: Square) -> List<Beat> {
+  claim every beat: Beat {
+    result.has(beat) == (weather.crossing(place, beat) is not none)
+  }
+
   var found = List<Beat>()
   for beat in 1..=weather.beats {
     if weather.crossing(place, beat) is not none { found.push(beat) }
@@ -113,5 +141,13 @@ fn gusty_beats(place: Square) -> List<Beat> {
 }
 
 fn upwind_of(moor: Moor, place: Square) -> List<Square> {
+  // The works that get the blame are just those that the pipe's gusts have passed, in that order.
+  claim every other: Square {
+    result.has(other)
+      == (moor.works.has(other) and other.lane == place.lane and other.step < place.step)
+  }
+
+  claim every i in 1..result.size { result[i - 1].step < result[i].step }
+
   moor.works.keys().filter(other => other.lane == place.lane and other.step < place.step).sorted()
 }

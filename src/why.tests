@@ -1,4 +1,4 @@
-import ./moor { at, moor_of, Structure }
+import ./moor { at, blow, moor_of, scattered_moor, Structure }
 import ./score
 import ./square { Lane, Step }
 
@@ -60,7 +60,17 @@ test "only a pipe can be asked about" {
   expect one_beat(sample(), place, 1) fails Refusal { .. }
 }
 
-// This compares the two texts that a player reads.
+test "works in other lanes, or downwind, are never blamed" {
+  built = moor_of([
+    (at(2, 1), :shutter(0)),
+    (at(3, 5), :tower(Pipe { length: 780 })),
+    (at(3, 6), :shutter(0)),
+    (at(4, 4), :shutter(0)),
+  ])
+  expect whole_cycle(built, at(3, 5)).contains("\nNothing stands upwind.\n")
+  expect not one_beat(built, at(3, 5), 5).contains("shutter")
+}
+
 test "an explanation names the note that's in the score, and is silent when the score is" (
   lane: Lane,
   step: Step,
@@ -70,6 +80,11 @@ test "an explanation names the note that's in the score, and is silent when the 
   place = at(lane, step)
   var built = moor_of(others.map(((other, structure)) => (at(lane, other), structure)))
   built.works[place] = moor.Work { builder: "bob", structure: :tower(tower) }
+  expect_why_to_match_score(built, place)
+}
+
+// This compares the two texts that a player reads.
+fn expect_why_to_match_score(built: Moor, place: Square) {
   summary = whole_cycle(built, place).lines().map(line => line.words().list().join(" "))
 
   for beat in 1..=32 {
@@ -87,6 +102,57 @@ test "an explanation names the note that's in the score, and is silent when the 
         expect story.contains("overblown") == label.contains("^")
         expect row?.trim_suffix(", overblown").ends_with(" {name}") == true
       }
+    }
+  }
+}
+
+// Returns the number that follows the first `words` in the text.
+fn number_after(text: Str, words: Str) -> Int {
+  rest = text.cut_text(words).1 else panic("the words aren't there")
+  rest.words().first()?.trim_chars(ascii_set(",.")).to_int() else panic("no number follows")
+}
+
+test "with every lane in use, an explanation matches the score and accounts for all of the wind" (
+  seed: u64,
+  lane: Lane,
+  step: Step,
+  tower: Pipe,
+) {
+  place = at(lane, step)
+  var built = scattered_moor(seed)
+  built.works[place] = moor.Work { builder: "bob", structure: :tower(tower) }
+  expect_why_to_match_score(built, place)
+
+  var upwind = List<Text>()
+  for earlier in 1..step {
+    if built.works.has(at(lane, earlier)) { upwind.push("{lane}:{earlier}") }
+  }
+
+  shelter = if upwind.is_empty() {
+    "Nothing stands upwind."
+  } else {
+    "It's sheltered by {upwind.join(", ")}."
+  }
+
+  expect whole_cycle(built, place).lines().has(shelter)
+
+  for index, sounds in blow(built, lane, 64)[32..] {
+    story = one_beat(built, place, index + 1)
+    if story.contains("no gust is there") { continue }
+    thefts = story.lines().filter(line => line.contains(" takes "))
+    expect thefts.map(line => "{line.trim().cut(' ').0}") == upwind
+
+    var wind = number_after(story.cut_text("\nA ").1 else "", " of ")
+    for line in thefts {
+      expect number_after(line, " takes ") >= 0
+      wind -= number_after(line, " takes ")
+      expect number_after(line, " leaving ") == wind
+    }
+
+    match sounds.first_where(sound => sound.0 == step) {
+      some((_, modeled, _)) => expect number_after(story, "It gets ") == wind and wind == modeled
+      none => expect story.contains(" knots, and gets {wind}.\n")
+        and wind < number_after(story, "it needs ")
     }
   }
 }
