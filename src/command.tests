@@ -6,9 +6,10 @@ test "a pipe is given by its note or by its length" {
     == :build(at(3, 5), :raise(:tower(Pipe { length: 390, is_capped: true })))
 }
 
-test "any order that's typed is read as that order, for that square" (place: Square, order: Order) {
+// What a player types to give this order.
+pub fn typed(place: Square, order: Order) -> Text {
   name = "{place.lane}:{place.step}"
-  line = match order {
+  match order {
     :raise(:tower(tower)) =>
       "pipe {name} {tower.length}mm {if tower.is_capped { "capped" } else { "" }}"
     :raise(:shutter(opening)) => "shutter {name} {opening}"
@@ -16,8 +17,10 @@ test "any order that's typed is read as that order, for that square" (place: Squ
     :set_cap(false) => "uncap {name}"
     :remove => "remove {name}"
   }
+}
 
-  expect parse(line) == :build(place, order)
+test "any order that's typed is read as that order, for that square" (place: Square, order: Order) {
+  expect parse(typed(place, order)) == :build(place, order)
 }
 
 test "the ends of each range are accepted" {

@@ -3,6 +3,15 @@ import tasks
 import server/scenarios {
   checkpoint, power_loss, send_sigterm, set_disk_fault, start, wait, write_bytes,
 }
+import ./building { Order }
+import ./command { typed }
+import ./moor { at, Moor, Work }
+import ./name { Name }
+import ./pipe { Pipe }
+import ./score { labels_in, modeled_labels }
+import ./square { Lane, Square }
+import ./view
+import ./why
 
 with scenarios
 
@@ -272,6 +281,23 @@ test "when several builders want one square at once, one gets it" {
   })
 }
 
+test "of two who race to take over a ruin, neither removes what the other has built" {
+  with_server(() => {
+    _ = ann_raises_a_pipe()
+    names: List<Text> = ["bob", "cy"]
+    for name in names { _ = join(name) }
+    scenarios.move_clock(scenarios.day * 7)
+    replies = simulate(only: [], () => tasks.map(names, name => {
+      (send(name, "remove 3:5"), send(name, "shutter 3:5 50"))
+    }))
+
+    expect replies.count(((removal, _)) => removal == "3:5 is now bare.") == 1
+    builders = names.filter(name => replies.any(((_, raising)) => raising.contains("has {name}'s")))
+    expect builders.size == 1
+    expect send("visitor", "look 3").ends_with("3:5   {builders[0]}'s shutter, 50% open")
+  })
+}
+
 // This runs many times, with a crash, a power loss or a bad disk at each write and sync in turn.
 test "whatever fails, a pipe that was confirmed is still standing" {
   with_server(() => {
@@ -382,4 +408,171 @@ test "a listener can ask who silenced a pipe" {
     expect send("cy", "why 1:9 25").contains("1:4   bob's shutter takes 20, leaving 6\nIt's silent")
     expect send("cy", "why 1:4").contains("! There's no pipe at 1:4.")
   })
+}
+
+// ## Against a plain model
+
+type Player = ann | bob | cy  // Each is both a name, and a connection that may ask for any name.
+type Site = head | tail | beside
+
+type Action =
+  | ask_for(Player, name: Player)
+  | show_key(Player, name: Player, key_of: Player)
+  | give(Player, Site, Order)
+  | hang_up(Player)
+  | pass_four_days
+  | set_date_back
+  | cut_power
+
+type Actions = List<Action> where it.size <= 24
+
+table Site.square(self) -> Square {
+  :head   => at(3, 1)
+  :tail   => at(3, 5)
+  :beside => at(4, 2)
+}
+
+// What the server should know, going by README.md and NOTES.md.
+type Model {
+  keys: Map<Player, Text> = Map(),
+  last_active: Map<Text, Int> = Map(),
+  joined_as: Map<Player, Player> = Map(),
+  works: Map<Square, Work> = Map(),
+  today: Int = 0,
+}
+
+fn Model.note_activity(edit self, name: Player) {
+  @last_active[name.name] = max(@last_active.get(name.name) else @today, @today)
+}
+
+fn Model.is_ruin(self, work: Work) -> Bool { @today - @last_active[work.builder] >= 7 }
+
+// Returns whether the order should be accepted.
+fn Model.obey(edit self, player: Player, place: Square, order: Order) -> Bool {
+  name = @joined_as.get(player) else return false
+  builder = Name.of(name.name) else panic("each player has a valid name")
+  standing = copy @works.get(place)
+  if standing is some(work) and work.builder != builder {
+    if order is not :remove or not @is_ruin(work) { return false }
+  }
+
+  match order {
+    :raise(structure) => @works[place] = Work { builder, structure }
+    :set_cap(is_capped) => {
+      some(:tower(tower)) = standing?.structure else return false
+      @works[place] = Work { builder, structure: :tower(Pipe { length: tower.length, is_capped }) }
+    }
+    :remove => if @works.swap_remove(place) is none { return false }
+  }
+
+  @note_activity(name)
+  true
+}
+
+fn hang_up(connection: Str) {
+  _ = write_bytes(connection, "", 10ms)  // A scene can only close a connection that it has opened.
+  scenarios.close(connection)
+}
+
+// Takes the action on both the server and the model, and compares their answers.
+fn Model.play(edit self, action: Action) {
+  match action {
+    :ask_for(player, name) => {
+      reply = send(player.name, "join {name.name}")
+      expect reply.starts_with("Welcome, {name.name}.") == not @keys.has(name)
+      if @keys.has(name) { return }
+      @keys[name] = reply.cut_last(' ').1 else panic("a welcome ends with a key")
+      @joined_as[player] = name
+      @note_activity(name)
+    }
+    :show_key(player, name, key_of) => {
+      reply = send(player.name, "join {name.name} {@keys.get(key_of) else "0"}")
+      if key_of == name and @keys.has(name) {
+        expect reply == "Welcome back, {name.name}."
+        @joined_as[player] = name
+        @note_activity(name)
+      } else {
+        expect reply == "! That isn't the key to that name."
+        @play(:hang_up(player))
+      }
+    }
+    :give(player, site, order) => {
+      reply = send(player.name, typed(site.square(), order))
+      is_accepted = @obey(player, site.square(), order)
+      expect reply.starts_with(if is_accepted { "{site.square().name()} " } else { "! " })
+    }
+    :hang_up(player) => {
+      hang_up(player.name)
+      @joined_as.swap_remove(player)
+    }
+    :pass_four_days => @move_date(4)
+    :set_date_back => @move_date(-4)
+    :cut_power => {
+      power_loss()
+      start([])
+      for player in Player.all { @play(:hang_up(player)) }
+      hang_up("visitor")
+    }
+  }
+}
+
+fn Model.move_date(edit self, days: Int) {
+  scenarios.move_clock(scenarios.day * days)
+  @today += days
+}
+
+// A visitor is shown the model's works, and hears them.
+fn Model.expect_same_moor(self) {
+  built = Moor { works: Map.of(@works.keys().sorted(), place => (place, copy @works[place])) }
+  lanes: List<Lane> = [3, 4]
+  for lane in lanes {
+    expect send("visitor", "look {lane}") == view.lane_details(built, lane, work => @is_ruin(work))
+  }
+
+  expect send("visitor", "score").lines()[3..].map(line => labels_in(line)) == modeled_labels(built)
+  if built.pipe_at(at(3, 5)) is not none {
+    expect send("visitor", "why 3:5") == why.whole_cycle(built, at(3, 5))
+    expect send("visitor", "why 3:5 21") == why.one_beat(built, at(3, 5), 21)
+  }
+}
+
+// Four days ago, ann and bob each joined and raised a pipe.
+const opening: List<Action> = [
+  :ask_for(:ann, :ann),
+  :ask_for(:bob, :bob),
+  :give(:ann, :tail, :raise(:tower(Pipe { length: 780 }))),
+  :give(:bob, :beside, :raise(:tower(Pipe { length: 390 }))),
+  :pass_four_days,
+]
+
+fn expect_server_to_follow_model(actions: [Action]) {
+  with_server(() => {
+    var model = Model {}
+    for action in opening { model.play(action) }
+    for action in actions {
+      model.play(action)
+      model.expect_same_moor()
+    }
+  })
+}
+
+test "whatever three players do, the server agrees with a plain model" (actions: Actions) {
+  expect_server_to_follow_model(actions)
+}
+
+test "only an accepted join or order keeps works from ruin, and a power cut doesn't undo that" {
+  attempt: Action = each(
+    :show_key(:cy, :ann, :ann),
+    :give(:ann, :tail, :set_cap(false)),
+    :give(:ann, :beside, :remove),
+    :show_key(:cy, :ann, :bob),
+    :ask_for(:cy, :ann),
+  )
+  expect_server_to_follow_model([
+    attempt,
+    :cut_power,
+    :pass_four_days,
+    :show_key(:bob, :bob, :bob),
+    :give(:bob, :tail, :remove),
+  ])
 }
