@@ -18,6 +18,11 @@ pub fn sign_up(name: Name, source: u64) -> Text {
     }
   }
 
+  // The key is 16 random bytes, so it can't be guessed.
+  claim if succeeds {
+    any Random.bytes(size) returned secret { size == 16 and result == codec.hex(secret) }
+  }
+
   if not rate.spend(new_names, "{source}", 1) {
     fail Refusal { reason: "Your address has asked for too many names. Try again in an hour." }
   }

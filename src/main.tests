@@ -1,4 +1,6 @@
 // These tests run the real main on a simulated network, disk and clock.
+import codec
+import sha256
 import tasks
 import server/scenarios {
   checkpoint, power_loss, send_sigterm, set_disk_fault, start, wait, write_bytes,
@@ -91,6 +93,49 @@ test "only its key gets a name back, even after a power failure" {
     reply = write_bytes("thief", "join ann {bobs_key}\n", 1s)
     expect reply.bytes() == "! That isn't the key to that name.\n" and reply.is_closed()
     expect send("later", come_back) == "Welcome back, ann."
+  })
+}
+
+test "a key is 32 hex digits, is new each time, and is never saved or logged" {
+  with_server(() => {
+    since = checkpoint()
+    come_back = join("annabel")
+    _ = send("annabel", "pipe 3:5 A3")
+    power_loss()
+    start([])
+    expect send("later", come_back) == "Welcome back, annabel."
+
+    key = come_back.trim_prefix("join annabel ")
+    expect key.size == 32 and key.bytes.all(c => c is '0'..='9' | 'a'..='f')
+    expect not join("bob").ends_with(key)
+
+    set_disk_fault(:full)
+    expect send("later", come_back).starts_with("! That couldn't be saved")
+    expect since.was_logged("can't save a change") and since.places_reached(key) == []
+    expect scenarios.count_writes_containing("annabel") > 0
+    expect scenarios.count_writes_containing(key) == 0
+  })
+}
+
+test "neither part of a key nor its saved hash gets a name back" {
+  with_server(() => {
+    key = join("ann").trim_prefix("join ann ")
+    guess: Text = each(key[..31], key[1..], "{key}0", codec.hex(sha256.sha256(key.bytes)))
+    expect send("thief", "join ann {guess}") == "! That isn't the key to that name."
+  })
+}
+
+// This runs many times, with a crash, a power loss or a bad disk at each write and sync in turn.
+test "whatever fails, a key that was given out works" {
+  with_server(() => {
+    _ = join("bob")
+    reply = simulate(() => send("ann", "join ann"))
+
+    if reply.starts_with("Welcome, ann.") {
+      expect send("later", reply.lines()[1]) == "Welcome back, ann."
+    } else if reply.contains("nothing has changed") {
+      expect send("later", "join ann").starts_with("Welcome, ann.")
+    }
   })
 }
 

@@ -1,4 +1,6 @@
 // What's saved, and the rules for changing it.
+part secrecy
+
 import server/rules
 import server/saved_state
 import server/store
