@@ -1,5 +1,6 @@
 import ./moor { at, blow, moor_of, scattered_moor, Structure }
 import ./pipe { Pipe }
+import ./square
 
 test "a line shows each note's pitch, voice and square, from low to high" {
   chord = moor_of([
@@ -51,6 +52,36 @@ pub fn labels_in(printed: Str) -> List<Text> {
   if labels.is_empty() { [] } else { labels.split(',').map(label => "{label.trim()}") }
 }
 
+fn note_in(label: Str) -> Str { label.cut(' ').0.cut('^').0.trim_suffix("c") }
+
+// The note that each pipe sings on each beat, by the plain model. One that never sounds is left
+// out.
+pub fn modeled_songs(built: Moor) -> Map<Square, Map<Int, Text>> {
+  var songs = Map<Square, Map<Int, Text>>()
+  for index, labels in modeled_labels(built) {
+    for label in labels {
+      place = square.parse(label.cut(' ').1 else "") else panic("a label ends with a square")
+      songs.get_or_insert(place, Map())[index + 1] = note_in(label)
+    }
+  }
+
+  songs
+}
+
+// Reads a phrase such as "sings A3 on beats 3 11, and A4 on beat 19" back into a note for each
+// beat.
+pub fn song_in(phrase: Str) -> Map<Int, Text>? {
+  var song = Map<Int, Text>()
+  for part in (try phrase.trim_suffix(".").cut_text("sings ").1).split_text(", and ") {
+    words = part.words().list()
+    for word in words[3..] {
+      song[word.to_int() else panic("that isn't a beat")] = words[0]
+    }
+  }
+
+  song
+}
+
 test "the printed score of any moor has each sound once, and a mark for each pitch" (seed: u64) {
   built = scattered_moor(seed)
   expected = modeled_labels(built)
@@ -58,15 +89,15 @@ test "the printed score of any moor has each sound once, and a mark for each pit
     expect printed[..2].trim() == "{index + 1}"
     expect labels_in(printed).sorted() == expected[index].sorted()
 
-    drawn = expected[index].map(label => {
-      name = label.cut(' ').0.cut('^').0.trim_suffix("c").lower_ascii()
-      pitch = note.parse(name) else panic("a label begins with a note")
-      ((pitch.semitones - 12) / 2).clamp(0, 36)
-    })
-
-    for column, cell in printed[4..41].bytes {
-      expect (cell is 'O' | 'C' | '^') == drawn.has(column)
+    // Where sounds share a column, the highest is drawn.
+    var marks = List.filled(37, u8(' '))
+    for label in labels_in(printed) {
+      pitch = note.parse(note_in(label).lower_ascii()) else panic("a label begins with a note")
+      column = ((pitch.semitones - 12) / 2).clamp(0, 36)
+      marks[column] = if label.has('^') { '^' } else if label.contains("c ") { 'C' } else { 'O' }
     }
+
+    expect printed[4..41].replace(".", " ").bytes == marks
   }
 }
 

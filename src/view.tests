@@ -1,5 +1,6 @@
-import ./moor { at, moor_of }
+import ./moor { at, moor_of, scattered_moor }
 import ./pipe { Pipe }
+import ./score { modeled_songs, song_in }
 
 fn sample() -> Moor {
   moor_of([
@@ -46,4 +47,21 @@ test "the map's symbols for wind mean what the legend says" {
   expect (wind_symbol(wind) == ".") == (shortest is none)
   expect (wind_symbol(wind) is "~" | "=") == (longest is not none)
   expect (wind_symbol(wind) == "=") == (shortest is some(tone) and tone.multiple > 1)
+}
+
+test "the map and a lane's list agree with the score about each pipe" (seed: u64, lane: Lane) {
+  built = scattered_moor(seed)
+  songs = modeled_songs(built)
+  lines = lane_details(built, lane, _ => false).lines()
+  for step in 1..=32 {
+    place = at(lane, step)
+    tower = built.pipe_at(place) else continue
+    entry =
+      lines.find_where(line => line.starts_with("{place.name()} ")) else panic("a pipe is listed")
+    expect song_in(lines[entry + 1]) == songs.get(place)
+
+    letter = if tower.is_capped { "C" } else { "O" }
+    expect lines[1].words().get(1 + step)
+      == if songs.has(place) { letter } else { letter.lower_ascii() }
+  }
 }
