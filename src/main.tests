@@ -455,6 +455,19 @@ test "a listener can ask who silenced a pipe" {
   })
 }
 
+test "a visitor who asks about any beat is told what the score has on it" {
+  with_server(() => {
+    _ = join("ann")
+    _ = send("ann", "pipe 4:9 A3")
+    for index, line in send("visitor", "score").lines()[3..] {
+      story = send("visitor", "why 4:9 {index + 1}")
+      expect story.contains("on beat {index + 1}")
+      expect story.contains("It sounds A3 (") == line.ends_with("| A3 4:9")
+      expect story.contains("It sounds A4 (") == line.ends_with("| A4^2 4:9")
+    }
+  })
+}
+
 // ## Against a plain model
 
 type Player = ann | bob | cy  // Each is both a name, and a connection that may ask for any name.
