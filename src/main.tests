@@ -139,6 +139,18 @@ test "whatever fails, a key that was given out works" {
   })
 }
 
+test "a player who pastes a tune has their key before any of it is saved" {
+  with_server(() => {
+    _ = join("bob")
+    reply = simulate(() => exchange("ann", "join ann\npipe 3:5 A3\n"))
+
+    if send("visitor", "look 3").contains("ann's open pipe") {
+      expect reply.starts_with("Welcome, ann.")
+      expect send("later", reply.lines()[1]) == "Welcome back, ann."
+    }
+  })
+}
+
 test "when several players ask for one name at once, one gets it" {
   with_server(() => {
     replies = simulate(only: [], () => tasks.map_index(3, i => send("player-{i}", "join ann")))
