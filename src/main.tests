@@ -373,6 +373,28 @@ test "whatever fails, a pipe that was confirmed is still standing" {
   })
 }
 
+type PastedOrders = Int where 1 <= it <= 8
+
+test "a crash during a paste leaves at most one order saved but not confirmed" (
+  orders: PastedOrders,
+  tenths_of_a_second: u8,
+) {
+  with_server(() => {
+    _ = join("ann")
+    set_disk_fault(:slow(3s))
+    var paste = ""
+    for step in 1..=orders { paste.add("shutter 1:{step} 50\n") }
+    time_to_crash = 100ms * (1 + Int(tenths_of_a_second))
+    replies = scenarios.write_bytes_until("ann", paste, time_to_crash, _ => false)
+    scenarios.kill()
+    set_disk_fault(:ok)
+    start([])
+
+    confirmed = replies.bytes().utf8_lossy().count("now has ann's shutter")
+    expect confirmed <= send("visitor", "look 1").count("ann's shutter") <= confirmed + 1
+  })
+}
+
 // ## The score
 
 test "the score is the same after a power failure, whatever order the moor was built in" {

@@ -42,6 +42,9 @@ pub fn handle_connection(edit connection: listener.Connection, beat: Metronome) 
   // **Identity.** A connection only builds under a name that it was given, or showed the key to.
   claim before state.State.build(_, builder, _, _, _) { has_joined_as(builder) }
 
+  // Nothing is saved while an earlier reply, which may hold a key, has yet to go out.
+  claim before state.change { has_sent_every_reply() }
+
   var session = Session { source: connection.source(), beat }
   connection.send("{greeting}\n")
   while not session.is_over {
@@ -60,6 +63,10 @@ pub fn handle_connection(edit connection: listener.Connection, beat: Metronome) 
 
 spec fn has_joined_as(builder: Name) -> Bool {
   joining.sign_up(name: builder) returned _ or joining.sign_in(name: builder) returned true
+}
+
+spec fn has_sent_every_reply() -> Bool {
+  after listener.Connection.send returned _ { listener.Connection.flush returned _ }
 }
 
 fn Session.is_beat_due(self) -> Bool { @listener?.is_behind(@beat.elapsed()) else false }
