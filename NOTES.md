@@ -22,5 +22,6 @@
 - Only joining and building keep a builder's works from ruin. Listening doesn't, and time that the server is down counts. A ruin goes on sounding, and stops being one if its builder comes back.
 - A builder's week runs from the latest date at which they were active, even if the server's clock has since been set back. So a date that was wrongly far ahead protects their works until a week after it.
 - A name is 1 to 16 letters, digits or dashes, and is never freed. Its key is shown once, and can't be recovered. An address may ask for 60 new names an hour, and there's room for 100,000.
+- Each reply is sent before the next line is carried out, even in a paste. So a builder's key goes out before anything is built under it.
 - Capitals make no difference, and blank lines are ignored. A refusal begins with `!`, and news with `*`.
 - The connection is closed after a wrong key, a line of over 256 bytes, a first line that isn't a command, or half an hour of silence from a player who isn't listening.

@@ -51,6 +51,7 @@ pub fn handle_connection(edit connection: listener.Connection, beat: Metronome) 
     invariant if session.builder is some(builder) { has_joined_as(builder) }
 
     connection.send(session.running_score())
+    connection.flush()  // If more lines have arrived already, `send` holds its bytes back.
 
     // A listener may never type again. TCP keepalive drops a dead one.
     connection.idle_timeout = if session.listener is none { options.idle_timeout } else { forever }
