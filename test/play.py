@@ -15,9 +15,15 @@ LISTENERS = 200
 
 
 class Server:
+    def __init__(self, log=None, **settings):
+        self.log, self.settings = log, settings
+
     def __enter__(self):
         self.process = subprocess.Popen(
-            [os.environ["PROGRAM"], "--listen", f"127.0.0.1:{PORT}"], stdout=subprocess.PIPE
+            [os.environ["PROGRAM"], "--listen", f"127.0.0.1:{PORT}"],
+            stdout=subprocess.PIPE,
+            stderr=self.log,
+            env={**os.environ, **self.settings},
         )
         assert self.process.stdout.readline().startswith(b"listening on")
         return self.process
@@ -55,6 +61,47 @@ def fill_lane(lane):
         reply = builder.ask(f"pipe {lane}:{step} {100 + step}mm")
         assert reply[0].startswith(f"{lane}:{step} now has"), reply
     return come_back
+
+
+def take_every_place():
+    """Connects until the server is full. Little fits in these sockets, so replies soon back up."""
+    crowd = []
+    while len(crowd) < 1_000:
+        client = socket.socket()
+        client.setsockopt(socket.SOL_SOCKET, socket.SO_RCVBUF, 2_048)
+        client.setsockopt(socket.IPPROTO_TCP, socket.TCP_MAXSEG, 256)
+        client.settimeout(30)
+        client.connect(("127.0.0.1", PORT))
+        with client.makefile() as lines:
+            if lines.readline() == "! The moor is crowded. Try again later.\n":
+                return crowd
+            client.sendall(b"hush\n")  # One that has said nothing would give way to the next.
+            assert lines.readline() == "Hushed.\n"
+        crowd.append(client)
+    raise AssertionError("nobody was turned away")
+
+
+def play_beside_a_crowd(come_back, flood):
+    """Every other client sends `flood` and reads nothing, on a server with little memory."""
+    with open("log", "w+") as log, Server(log, STET_MEMORY="32M"):
+        ann, listener = Player(), Player()
+        ann.ask(come_back)
+        listener.write("listen\n")
+        crowd = take_every_place()
+        assert len(crowd) >= 100, len(crowd)
+        for client in crowd:
+            client.send(flood.encode())
+
+        until = time.monotonic() + 3
+        while time.monotonic() < until:
+            assert ann.ask("remove 1:32")[0] == "1:32 is now bare."
+            assert ann.ask("pipe 1:32 A3")[0].startswith("1:32 now has")
+            assert len(ann.ask("score")) == 3 + BEATS
+        listener.ask("look")
+        log.seek(0)
+        assert "task stopped" not in log.read(), "the server ran out of memory"
+    for client in crowd:
+        client.close()
 
 
 # Leaving this block kills the server.
@@ -96,3 +143,5 @@ with Server() as server:
     hog.socket.close()
     server.terminate()
     assert server.wait(10) == 0
+
+play_beside_a_crowd(come_back, "score\n" * 1_000)
