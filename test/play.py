@@ -92,7 +92,7 @@ def play_beside_a_crowd(come_back, flood):
         for client in crowd:
             client.send(flood.encode())
 
-        until = time.monotonic() + 3
+        until = time.monotonic() + 1.5
         while time.monotonic() < until:
             assert ann.ask("remove 1:32")[0] == "1:32 is now bare."
             assert ann.ask("pipe 1:32 A3")[0].startswith("1:32 now has")
@@ -114,6 +114,7 @@ with Server() as server:
     ann = Player()
     assert ann.ask(come_back) == ["Welcome back, builder-1."]
     assert ann.ask("score")[3:] == score
+    commands = [line.split()[0] for line in ann.ask("help") if line.startswith("  ")]
     assert len(ann.ask("look")) == 1 + LANES + 2
     assert len(ann.ask("look 8")) == 2 + 2 * STEPS
     assert "It's silent: it needs 8 knots, and gets 0." in ann.ask("why 8:32 32")
@@ -144,4 +145,24 @@ with Server() as server:
     server.terminate()
     assert server.wait(10) == 0
 
-play_beside_a_crowd(come_back, "score\n" * 1_000)
+# The costliest use of each command. Those that change the moor come last, so it's full for the rest.
+floods = {
+    "score": "score",
+    "look": "look\nlook 4",
+    "why": "why 4:32\nwhy 4:32 32",
+    "weather": "weather",
+    "help": "help",
+    "listen": "listen",
+    "hush": "listen\nhush",
+    "quit": "quit",
+    "join": come_back,
+    "cap": "cap 1:1\nuncap 1:1",
+    "uncap": "uncap 1:1\ncap 1:1",
+    "pipe": "pipe 1:1 4000mm\npipe 1:1 100mm",
+    "shutter": "shutter 1:1 0\nshutter 1:1 100",
+    "remove": "remove 1:1\nshutter 1:1 0",
+}
+assert sorted(floods) == sorted(commands)
+for command, lines in floods.items():
+    print(f"a crowd floods the server with {command}", flush=True)
+    play_beside_a_crowd(come_back, f"{come_back}\n" + f"{lines}\n" * 500)
