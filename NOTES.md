@@ -25,3 +25,4 @@
 - Each reply is sent before the next line is carried out, even in a paste. So a builder's key goes out before anything is built under it.
 - Capitals make no difference, and blank lines are ignored. A refusal begins with `!`, and news with `*`.
 - The connection is closed after a wrong key, a line of over 256 bytes, a first line that isn't a command, or half an hour of silence from a player who isn't listening.
+- The server takes about 4,000 connections for each GB that it may use, if it can open that many files. Once it's full, a newcomer replaces someone who hasn't typed anything yet, or is told that the moor is crowded.

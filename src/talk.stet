@@ -27,6 +27,7 @@ pub const options: listener.Options = listener.Options {
   request_read_timeout: 5m,
   shutdown_timeout: 4s,
   files_per_connection: 0,
+  memory_per_connection: 128 << 10,  // Lines sent ahead, copies of a full moor, and one reply.
 }
 
 type Session {
