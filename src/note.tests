@@ -11,6 +11,11 @@ test "a frequency between two notes is called sharp or flat" {
   expect describe(550_000) == "C#5 (550.0 Hz, 14 cents flat)"
 }
 
+test "a pitch that's just short of halfway is named by the note below" {
+  // An open pipe of 637 mm is 49.6 cents above C4, and 50.4 below C#4.
+  expect describe(Pipe { length: 637 }.lowest_frequency()) == "C4 (269.2 Hz, 50 cents sharp)"
+}
+
 test "sharps and flats are read, even across an octave" {
   expect parse("a4") == concert_a
   expect ["f#3", "gb3", "bb2", "b2", "cb4", "b#3"].filter_map(word => parse(word)?.name())
