@@ -16,6 +16,24 @@ test "a pitch that's just short of halfway is named by the note below" {
   expect describe(Pipe { length: 637 }.lowest_frequency()) == "C4 (269.2 Hz, 50 cents sharp)"
 }
 
+// How far `frequency` is above the note, as a ratio. This takes no logarithm, and doesn't round.
+fn ratio_to(note: Note, frequency: Millihertz) -> F64 {
+  F64(frequency) / (440_000.0 * 2.0.pow(F64(note.semitones - 57) / 12.0))
+}
+
+test "whatever a pipe sounds, it's named by the nearest note, and is out of tune from 10 cents" {
+  is_capped = each(false, true)
+  jumps = each(0..=2)
+  for length in pipe.min_length..=pipe.max_length {
+    frequency = Pipe { length, is_capped }.tone_after(jumps).frequency
+    ratio = ratio_to(nearest(frequency), frequency)
+    expect 2.0.pow(-50.0 / 1_200.0) <= ratio <= 2.0.pow(50.0 / 1_200.0)
+    expect describe(frequency).starts_with("{nearest(frequency).name()} (")
+    expect describe(frequency).ends_with(" sharp)") == (ratio >= 2.0.pow(10.0 / 1_200.0))
+    expect describe(frequency).ends_with(" flat)") == (ratio <= 2.0.pow(-10.0 / 1_200.0))
+  }
+}
+
 test "sharps and flats are read, even across an octave" {
   expect parse("a4") == concert_a
   expect ["f#3", "gb3", "bb2", "b2", "cb4", "b#3"].filter_map(word => parse(word)?.name())
