@@ -4,20 +4,21 @@ import ./pipe { Length, Millihertz, Pipe }
 const names: List<Text> = ["C", "C#", "D", "D#", "E", "F", "F#", "G", "G#", "A", "A#", "B"]
 const concert_a = Note { semitones: 4 * 12 + 9 }
 const concert_a_frequency = 440_000.0
-const audible_cents = 10
+const audible_cents = 10.0  // A cent is a hundredth of a semitone.
 
 // A note, counted up from C0.
 pub data Note { semitones: Int }
 
-// A cent is a hundredth of a semitone.
-fn cents_above_c0(frequency: Millihertz) -> Int {
-  above_a = 1_200.0 * (F64(frequency) / concert_a_frequency).log2()
-  cents = above_a.round().to_int(-100_000, 100_000) else panic("an Int spans just 64 octaves")
-  100 * concert_a.semitones + cents
+fn semitones_above_c0(frequency: Millihertz) -> F64 {
+  F64(concert_a.semitones) + 12.0 * (F64(frequency) / concert_a_frequency).log2()
+}
+
+fn rounded(interval: F64) -> Int {
+  interval.round().to_int(-100_000, 100_000) else panic("an Int spans just 64 octaves")
 }
 
 pub fn nearest(frequency: Millihertz) -> Note {
-  Note { semitones: (cents_above_c0(frequency) + 50).floor_div(100) }
+  Note { semitones: rounded(semitones_above_c0(frequency)) }
 }
 
 pub fn Note.name(self) -> Text {
@@ -48,11 +49,11 @@ pub fn Note.cut_pipe(self, is_capped: Bool) -> Pipe? {
 // As in "A3 (219.9 Hz)" or "D2 (71.5 Hz, 47 cents flat)".
 pub fn describe(frequency: Millihertz) -> Text {
   closest = nearest(frequency)
-  off = cents_above_c0(frequency) - 100 * closest.semitones
+  off = 100.0 * (semitones_above_c0(frequency) - F64(closest.semitones))
   tuning = if off.abs() < audible_cents {
     ""
   } else {
-    ", {off.abs()} cents {if off < 0 { "flat" } else { "sharp" }}"
+    ", {rounded(off.abs())} cents {if off < 0.0 { "flat" } else { "sharp" }}"
   }
 
   "{closest.name()} ({(F64(frequency) / 1_000.0).to_fixed(1)} Hz{tuning})"
