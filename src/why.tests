@@ -71,6 +71,12 @@ test "works in other lanes, or downwind, are never blamed" {
   expect not one_beat(built, at(3, 5), 5).contains("shutter")
 }
 
+test "a shutter that's fully open isn't blamed for a silence" {
+  built = moor_of([(at(3, 1), :shutter(100)), (at(3, 5), :tower(Pipe { length: 4_000 }))])
+  expect whole_cycle(built, at(3, 5)).contains("16 of a puff's 16 knots     silent")
+  expect not whole_cycle(built, at(3, 5)).contains("sheltered by")
+}
+
 test "an explanation names the note that's in the score, and is silent when the score is" (
   lane: Lane,
   step: Step,
