@@ -77,6 +77,23 @@ test "a shutter that's fully open isn't blamed for a silence" {
   expect not whole_cycle(built, at(3, 5)).contains("sheltered by")
 }
 
+test "a work is said to shelter a pipe exactly if, by itself, it would take some of its wind" (
+  seed: u64,
+  place: Square,
+  tower: Pipe,
+) {
+  var built = scattered_moor(seed), shelters = List<Text>()
+  built.works[place] = moor.Work { builder: "bob", structure: :tower(tower) }
+  for other in built.works.keys().sorted() {
+    alone = moor_of([(other, built.works[other].structure)])
+    if alone.wind_at(place, 16) < 16 { shelters.push(other.name()) }
+  }
+
+  blame = whole_cycle(built, place).lines().first_where(line => line.contains("sheltered by"))
+  expect (blame is none) == shelters.is_empty()
+  if blame is some(line) { expect line == "It's sheltered by {shelters.join(", ")}." }
+}
+
 test "an explanation names the note that's in the score, and is silent when the score is" (
   lane: Lane,
   step: Step,
