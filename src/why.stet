@@ -22,12 +22,12 @@ pub fn whole_cycle(moor: Moor, place: Square) -> Text {
   var lines: List<Text> = [introduction, thresholds(tower)]
   lines.append(gusty_beats(place).map(beat => gust_row(moor, place, beat)))
 
-  upwind = upwind_of(moor, place).map(other => other.name())
+  shelters = shelters_of(moor, place).map(other => other.name())
   lines.push(
-    if upwind.is_empty() {
-      "Nothing stands upwind."
+    if shelters.is_empty() {
+      "Nothing shelters it."
     } else {
-      "It's sheltered by {upwind.join(", ")}."
+      "It's sheltered by {shelters.join(", ")}."
     }
   )
   lines.push("To follow one gust, add its beat: why {place.name()} BEAT")
@@ -140,8 +140,21 @@ fn gusty_beats(place: Square) -> List<Beat> {
   found
 }
 
+fn shelters_of(moor: Moor, place: Square) -> List<Square> {
+  // The works that get the blame are just those upwind that would take some of even a puff.
+  claim every other: Square {
+    result.has(other)
+      == (other.lane == place.lane
+        and other.step < place.step
+        and moor.works.get(other) is some(work)
+        and work.structure.wind_behind(16) < 16)
+  }
+
+  upwind_of(moor, place).filter(other => moor.works[other].structure.lets_by() < 100)
+}
+
 fn upwind_of(moor: Moor, place: Square) -> List<Square> {
-  // The works that get the blame are just those that the pipe's gusts have passed, in that order.
+  // These are just the works that the pipe's gusts have passed, in that order.
   claim every other: Square {
     result.has(other)
       == (moor.works.has(other) and other.lane == place.lane and other.step < place.step)

@@ -67,7 +67,7 @@ test "works in other lanes, or downwind, are never blamed" {
     (at(3, 6), :shutter(0)),
     (at(4, 4), :shutter(0)),
   ])
-  expect whole_cycle(built, at(3, 5)).contains("\nNothing stands upwind.\n")
+  expect whole_cycle(built, at(3, 5)).contains("\nNothing shelters it.\n")
   expect not one_beat(built, at(3, 5), 5).contains("shutter")
 }
 
@@ -89,9 +89,13 @@ test "a work is said to shelter a pipe exactly if, by itself, it would take some
     if alone.wind_at(place, 16) < 16 { shelters.push(other.name()) }
   }
 
-  blame = whole_cycle(built, place).lines().first_where(line => line.contains("sheltered by"))
-  expect (blame is none) == shelters.is_empty()
-  if blame is some(line) { expect line == "It's sheltered by {shelters.join(", ")}." }
+  blame = if shelters.is_empty() {
+    "Nothing shelters it."
+  } else {
+    "It's sheltered by {shelters.join(", ")}."
+  }
+
+  expect whole_cycle(built, place).lines().filter(line => line.contains("shelter")) == [blame]
 }
 
 test "an explanation names the note that's in the score, and is silent when the score is" (
@@ -150,14 +154,6 @@ test "with every lane in use, an explanation matches the score and accounts for 
   for earlier in 1..step {
     if built.works.has(at(lane, earlier)) { upwind.push("{lane}:{earlier}") }
   }
-
-  shelter = if upwind.is_empty() {
-    "Nothing stands upwind."
-  } else {
-    "It's sheltered by {upwind.join(", ")}."
-  }
-
-  expect whole_cycle(built, place).lines().has(shelter)
 
   for index, sounds in blow(built, lane, 64)[32..] {
     story = one_beat(built, place, index + 1)
