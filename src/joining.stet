@@ -43,6 +43,13 @@ pub fn sign_in(name: Name, key: Str) -> Bool {
 
   claim if succeeds and result { State.mark_active(name: name) returned _ }
 
+  // A player is told that a key is wrong only if it isn't that name's.
+  claim if succeeds and not result {
+    any State.is_key_of(_, asked, hash) returned false {
+      asked == name and hash == sha256.sha256(key.bytes)
+    }
+  }
+
   if not database.state().is_key_of(name, sha256.sha256(key.bytes)) { return false }
   state.change((draft, now) => draft.mark_active(name, now))
   true

@@ -24,6 +24,9 @@ pub fn Listener.catch_up(edit self, moor: Moor, news: News, now: Size) -> Text {
     result == news.since(old @changes_known) + lines_between(moor, old @last_heard, now)
   }
 
+  // No change is announced again on a later beat.
+  claim @changes_known == news.count
+
   var text = news.since(@changes_known)
   @changes_known = news.count
   if now - @last_heard > weather.beats {

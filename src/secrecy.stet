@@ -9,6 +9,7 @@ pub type Question =
   | is_ruin(Work, Moment)
   | add_builder(Name, KeyHash, Moment)
   | is_key_of(Name, guess: KeyHash)
+  | mark_active(Name, Moment)
   | build(builder: Name, Square, Order, Moment)
 
 type Answer = moor(Moor) | news(News) | truth(Bool) | changed(Moor, News) | refused(Refusal)
@@ -23,6 +24,10 @@ fn answer(state: State, question: Question) -> Answer fails nothing {
     :add_builder(name, key_hash, now) => {
       // allow(lost-edit): Each question is tried on a copy, and only its answer is kept.
       draft.add_builder(name, key_hash, now) catch refusal { return :refused(refusal) }
+      :changed(draft.moor(), draft.news)
+    }
+    :mark_active(name, now) => {
+      draft.mark_active(name, now)
       :changed(draft.moor(), draft.news)
     }
     :build(builder, place, order, now) => {

@@ -51,6 +51,14 @@ pub State is saved_state.Stored {
       tx.keeps_rule("a builder's week is never cut short", activity_is_remembered)
     proved require kept_activity_is_remembered
 
+    activity_is_current = after.builders.all_changes(
+      before.builders,
+      (_, was, now) => now?.last_active == was?.last_active or now?.last_active == tx.now,
+    )
+    kept_activity_is_current =
+      tx.keeps_rule("activity is recorded at the time of the change", activity_is_current)
+    proved require kept_activity_is_current
+
     spares_the_absent = after.works.all_changes(
       before.works,
       (_, was, now) => is_fair_to_builder(before, after, was, now, tx.now),

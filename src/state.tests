@@ -78,6 +78,15 @@ test "the store refuses to forget that a builder was active" {
   expect broken == "a builder's week is never cut short"
 }
 
+test "the store refuses activity at any time but the change's own" {
+  now = start + 2h
+  other_time = now + each(-1h, 1ms, 24h * 365)
+  rule = "activity is recorded at the time of the change"
+  expect broken_rule(now, state => state.mark_active("ann", other_time)) == rule
+  expect broken_rule(now, state => state.add_builder("cy", [3; 32], other_time)) == rule
+  expect broken_rule(now, state => state.add_builder("cy", [3; 32], now)) is none
+}
+
 test "the store lets a change that isn't the builder's do nothing but remove a ruin" {
   rule = "an absent builder loses only ruins"
   expect broken_rule(start + 168h - 1ms, state => state.works.remove(at(1, 1))) == rule

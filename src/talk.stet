@@ -128,6 +128,9 @@ fn Session.run(edit self, request: Command) -> Text {
   claim if fails { @builder == old @builder }
   claim @builder == old @builder or (@builder is some(name) and has_joined_as(name))
 
+  // A join that's welcomed gives the connection the name that it asked for.
+  claim if succeeds and not @is_over and request is :join(asked, _) { @builder == asked }
+
   match request {
     :help => command.help()
     :quit => @end("The wind plays on without you.")
