@@ -3,6 +3,7 @@
 import error
 import net
 import server/listener
+import server/saved_state
 import ./building { Order }
 import ./command { Command }
 import ./joining
@@ -44,7 +45,7 @@ pub fn handle_connection(edit connection: listener.Connection, beat: Metronome) 
   claim before state.State.build(_, builder, _, _, _) { has_joined_as(builder) }
 
   // Nothing is saved while an earlier reply, which may hold a key, has yet to go out.
-  claim before state.change { has_sent_every_reply() }
+  claim before saved_state.Database.change { has_sent_every_reply() }
 
   var session = Session { source: connection.source(), beat }
   connection.send("{greeting}\n")
