@@ -24,5 +24,5 @@
 - A name is 1 to 16 letters, digits or dashes, and is never freed. Its key is shown once, and can't be recovered. An address may ask for 60 new names an hour, and there's room for 100,000.
 - Each reply is sent before the next line is carried out, even in a paste. So a builder's key goes out before anything is built under it.
 - Capitals make no difference, and blank lines are ignored. A refusal begins with `!`, and news with `*`.
-- The connection is closed after a wrong key, a line of over 256 bytes, a first line that isn't a command, or half an hour of silence from a player who isn't listening.
+- The connection is closed after a wrong key, a line of over 256 bytes, a first line that isn't a command, five minutes of silence partway through a line, or half an hour of silence from a player who isn't listening. It's also closed once the client closes its sending side, even if it's listening, and a last line with no ending is dropped.
 - The server takes about 4,000 connections for each GB that it may use, if it can open that many files. Once it's full, a newcomer replaces someone who hasn't typed anything yet, or is told that the moor is crowded.

@@ -477,6 +477,17 @@ test "a silent player is let go after half an hour, but a listener stays" {
   })
 }
 
+test "even a listener is let go after leaving a line unfinished for five minutes" {
+  with_server(() => {
+    _ = send("bob", "listen")
+    _ = write_bytes("bob", "wh", 1s)
+    wait(4m)
+    expect not write_bytes("bob", "", 1s).is_closed()
+    wait(2m)
+    expect exchange("bob", "").ends_with("! You've been quiet for a long time. Goodbye.")
+  })
+}
+
 test "a listener can ask who silenced a pipe" {
   with_server(() => {
     for name in ["ann", "bob"] { _ = join(name) }
