@@ -2,7 +2,10 @@
 
 ## Open questions
 - **Is there one moor, or one for each builder?** The brief says "a moor", and towers that steal wind only matter if it's shared, so there's one. A spiteful builder can therefore stand a shut shutter at the head of every lane. The game shows who did it, but has no moderator.
-- **Who may change what?** The brief doesn't say. A pipe or a shutter belongs to its builder until they've been away for a week, and anyone may listen. Names cost nothing, so one person with eight of them can fill the moor.
+- **Who may change what?** The brief doesn't say. A pipe or a shutter belongs to its builder until they've been away for a week, and anyone may listen. Names cost nothing, so one person with eight of them can fill the moor in under a second, and keep it by joining once a week. The alternatives are names by invitation, or a command for a moderator.
+- **Should a builder's week go by the server's date?** It does, so a wrong date breaks rule 7 in real time. While the date is a week ahead, anyone may remove everything. Works built under a date that's a week behind can be ruins as soon as it's put right. And after a week's outage the whole moor is ruins. The alternative is to count only the time for which the server has run, which changes what's saved, and lets works outlast their week by any downtime.
+- **Should a name ever be freed?** None is, so once 100,000 are taken no newcomer can build again. One address could do that in 70 days, and 1,700 in a minute. A name is also lost if its key never arrives. The alternative is to free a name that has nothing standing after a long absence, and then somebody else could take it.
+- **Will players connect over a network that they don't trust?** The brief asks for a plain client, so keys aren't encrypted, and a stolen key can't be changed. The alternatives are TLS, which plain `nc` and telnet can't speak, and a command that replaces a key.
 
 ## Rules that must always hold
 1. A pipe sounds when enough wind reaches it, and only then.
@@ -11,7 +14,7 @@
 4. A gust never gains strength by passing a tower or a shutter.
 5. An unchanged moor plays exactly the same score each weather cycle.
 6. When I ask why, I'm told about the note that the score really has.
-7. Nobody else can change what I built while I've joined or built in the past week, and a crash doesn't lose it.
+7. Nobody else can change what I built while I've joined or built in the past week, by the server's date, and a crash doesn't lose it.
 
 ## Other rules
 - A change is heard from the next beat, as if it had always been there, even by gusts that are partway across. `why` explains the moor as it stands now.
