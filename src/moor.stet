@@ -1,9 +1,9 @@
 // What stands on the moor, how it shelters what's downwind, and what sounds as a result. A Moor
-// holds no wind and no time, so the same beat of every cycle comes out the same.
+// holds its weather but no time, so the same beat of every cycle comes out the same.
 import ./name { Name }
 import ./pipe { Knots, Pipe, Tone }
 import ./square { Lane, Square, Step }
-import ./weather { Beat }
+import ./weather { Beat, Weather }
 
 pub type Percent = Int where 0 <= it <= 100
 
@@ -11,7 +11,7 @@ pub type Structure = tower(Pipe) | shutter(opening: Percent)
 
 pub data Work { builder: Name, structure: Structure }
 
-pub data Moor { works: Map<Square, Work> = Map() }
+pub data Moor { works: Map<Square, Work> = Map(), weather: Weather = weather.common }
 
 pub data Sound { place: Square, is_capped: Bool, wind: Knots, tone: Tone }
 
@@ -135,7 +135,7 @@ pub fn Moor.pipe_at(self, place: Square) -> Pipe? {
 pub fn Moor.sound_at(self, place: Square, beat: Beat) -> Sound? {
   // **Enough wind.** A square sounds exactly when it has a pipe, a gust is crossing it, and enough
   // of that gust is left. It sounds what that pipe does in that wind.
-  claim if @pipe_at(place) is some(pipe) and weather.crossing(place, beat) is some(gust) {
+  claim if @pipe_at(place) is some(pipe) and @weather.crossing(place, beat) is some(gust) {
     (result is not none) == (@wind_at(place, gust.knots) >= pipe.knots_to_speak())
       and result?.tone == pipe.tone_in(@wind_at(place, gust.knots))
   } else {
@@ -146,12 +146,12 @@ pub fn Moor.sound_at(self, place: Square, beat: Beat) -> Sound? {
   claim if result is some(sound) {
     sound.place == place
       and sound.is_capped == @pipe_at(place)?.is_capped
-      and weather.crossing(place, beat) is some(gust)
+      and @weather.crossing(place, beat) is some(gust)
       and sound.wind == @wind_at(place, gust.knots)
   }
 
   pipe = try @pipe_at(place)
-  gust = try weather.crossing(place, beat)
+  gust = try @weather.crossing(place, beat)
   wind = @wind_at(place, gust.knots)
   Sound { place, is_capped: pipe.is_capped, wind, tone: try pipe.tone_in(wind) }
 }

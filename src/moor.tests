@@ -9,7 +9,8 @@ pub fn moor_of(structures: [(Square, Structure)]) -> Moor {
 pub fn at(lane: Lane, step: Step) -> Square { Square { lane, step } }
 
 // A moor with works in every lane, from a few to one on each square. They're put there in no order,
-// and most let so much by that the wind carries a long way.
+// and most let so much by that the wind carries a long way. Each lane has the common's gusts, or
+// others, from none to one on every beat.
 pub fn scattered_moor(seed: u64) -> Moor {
   var rng = random.new(seed), structures = List<(Square, Structure)>()
   crowding = 1 + rng.below(8)
@@ -31,7 +32,16 @@ pub fn scattered_moor(seed: u64) -> Moor {
   }
 
   rng.shuffle(edit structures)
-  moor_of(structures)
+  var built = moor_of(structures)
+  for edit pattern in built.weather.patterns {
+    if rng.below(3) == 0 { continue }
+    gustiness = rng.below(5)
+    for edit gust in pattern {
+      gust = if rng.below(4) < gustiness { rng.choice(weather.Gust.all) } else { none }
+    }
+  }
+
+  built
 }
 
 const meter: Structure = :tower(Pipe { length: 1_000 })
@@ -61,7 +71,7 @@ pub fn blow(built: Moor, lane: Lane, beats: Int) -> List<List<(Int, Int, Int)>> 
   var air = List.filled(32, 0), heard = List<List<(Int, Int, Int)>>()
   for elapsed in 0..beats {
     _ = air.pop()
-    air.insert(0, weather.entering(lane, elapsed % 32 + 1)?.knots else 0)
+    air.insert(0, built.weather.patterns[lane - 1][elapsed % 32]?.knots else 0)
     var sounds = List<(Int, Int, Int)>()
     for index in 0..32 {
       work = built.works.get(at(lane, index + 1)) else continue
@@ -90,8 +100,10 @@ pub fn blow(built: Moor, lane: Lane, beats: Int) -> List<List<(Int, Int, Int)>> 
 test "a lane sounds as it would if each gust were blown across it" (
   lane: Lane,
   structures: List<(Step, Structure)>,
+  gusts: weather.Pattern?,
 ) {
-  built = moor_of(structures.map(((step, structure)) => (at(lane, step), structure)))
+  var built = moor_of(structures.map(((step, structure)) => (at(lane, step), structure)))
+  if gusts is some(pattern) { built.weather.patterns[lane - 1] = pattern }
   heard = blow(built, lane, 96)
 
   // The model's first cycle starts in still air.

@@ -106,7 +106,7 @@ test "a beat on which every gust meets a pipe lists them all" {
   for lane in 1..=8 {
     for step in 1..=32 {
       place = at(lane, step)
-      if weather.crossing(place, 1) is not none {
+      if weather.common.crossing(place, 1) is not none {
         structures.push((place, :tower(Pipe { length: 100 })))
       }
     }

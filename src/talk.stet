@@ -141,7 +141,7 @@ fn Session.run(edit self, request: Command) -> Text {
       now = Clock.now()
       view.lane_details(saved.moor(), lane, work => saved.is_ruin(work, now))
     }
-    :weather => weather.chart()
+    :weather => weather.common.chart()
     :score => score.whole_cycle(state.saved_moor())
     :listen => {
       if @listener is none { @listener = Listener(database.state().news, @beat.elapsed()) }

@@ -2,7 +2,6 @@
 import ./moor { Moor, Work }
 import ./pipe { Knots }
 import ./square { Lane, Square }
-import ./weather
 import ./wording
 
 const ruler = "step    1       5       9       13      17      21      25      29"
@@ -38,7 +37,7 @@ fn row(moor: Moor, lane: Lane) -> Text {
 
 fn symbol(moor: Moor, place: Square) -> Text {
   work = moor.works.get(place)
-    else return wind_symbol(moor.wind_at(place, weather.strongest(place.lane)))
+    else return wind_symbol(moor.wind_at(place, moor.weather.strongest(place.lane)))
   match work.structure {
     :shutter(_) => "#"
     :tower(tower) => pipe_symbol(tower.is_capped, not moor.song(place).is_empty())

@@ -27,6 +27,14 @@ test "the map shows what stands, and the shelter behind it" {
     """
 }
 
+test "the map shows the moor's own wind" {
+  var built = sample()
+  built.weather.patterns[0] = [none; 32]
+  built.weather.patterns[2] = [:puff; 32]
+  expect map(built).lines()[1] == "lane 1 {" .".repeat(32)}"
+  expect map(built).lines()[3] == "lane 3 {" -".repeat(32)}"
+}
+
 test "a lane's details say what each pipe sings" {
   expect lane_details(sample(), 2, _ => false).lines()[2..].join("\n") == """
     2:3   ann's open pipe of 780 mm, lowest note A3 (219.9 Hz)

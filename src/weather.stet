@@ -1,4 +1,5 @@
 // The gusts, which repeat every cycle. Each keeps to its lane, and moves one step on every beat.
+import arrays
 import ./pipe { Knots }
 import ./square { Lane, Square }
 
@@ -13,8 +14,13 @@ pub table Gust | symbol: Str | knots: Knots {
   gale         | "G"         | 58
 }
 
-// What enters each lane on each beat. The quiet lanes suit melodies, and the busy ones rhythms.
-const pattern: List<Text> = [
+// What enters one lane on each beat. None is a lull.
+pub type Pattern = [Gust?; beats]
+
+pub data Weather { patterns: [Pattern; square.lanes] }
+
+// The quiet lanes suit melodies, and the busy ones rhythms.
+const common_symbols: [Str; square.lanes] = [
   "b...............b...............",
   "b.......p.......s.......p.......",
   "b...p...b...p...s...p...b...p...",
@@ -25,15 +31,30 @@ const pattern: List<Text> = [
   "G...............................",
 ]
 
-pub fn entering(lane: Lane, beat: Beat) -> Gust? {
-  symbol = pattern[lane - 1][beat - 1]
-  Gust.all.first_where(gust => gust.symbol[0] == symbol)
+pub const common = Weather {
+  patterns: arrays.map(common_symbols, row => parse_pattern(row) else panic("that's no pattern")),
 }
 
-pub fn strongest(lane: Lane) -> Knots {
+// Reads 1 to 32 symbols, in either case. Any beats that remain are lulls.
+pub fn parse_pattern(word: Str) -> Pattern? {
+  if not 1 <= word.size <= beats { return none }
+  var pattern: Pattern = [none; beats]
+  for index, symbol in word.bytes {
+    if symbol == '.' { continue }
+    pattern[index] = try Gust.all.first_where(gust => gust.symbol.equals_no_case_ascii([symbol]))
+  }
+
+  pattern
+}
+
+pub fn symbols(pattern: Pattern) -> Text { pattern.map(gust => gust?.symbol else ".").join("") }
+
+pub fn Weather.entering(self, lane: Lane, beat: Beat) -> Gust? { @patterns[lane - 1][beat - 1] }
+
+pub fn Weather.strongest(self, lane: Lane) -> Knots {
   var knots: Knots = 0
   for beat in 1..=beats {
-    if entering(lane, beat) is some(gust) { knots = max(knots, gust.knots) }
+    if @entering(lane, beat) is some(gust) { knots = max(knots, gust.knots) }
   }
 
   knots
@@ -45,40 +66,46 @@ pub fn beat_after(elapsed: Size) -> Beat { elapsed % beats + 1 }
 // Returns the beat on which a gust entered its lane, if it crosses `place` on `beat`.
 pub fn entry_beat(place: Square, beat: Beat) -> Beat { (beat - place.step).floor_mod(beats) + 1 }
 
-pub fn crossing(place: Square, beat: Beat) -> Gust? {
-  entering(place.lane, entry_beat(place, beat))
+pub fn Weather.crossing(self, place: Square, beat: Beat) -> Gust? {
+  @entering(place.lane, entry_beat(place, beat))
 }
 
 // **Timing.** A gust is as many beats later at a square as that square is steps further downwind.
-pub proof fn distance_sets_the_timing(near: Square, far: Square, elapsed: u32) {
+pub proof fn distance_sets_the_timing(weather: Weather, near: Square, far: Square, elapsed: u32) {
   require near.lane == far.lane, near.step <= far.step
 
-  claim crossing(far, beat_after(Int(elapsed) + far.step - near.step))
-    == crossing(near, beat_after(elapsed))
+  claim weather.crossing(far, beat_after(Int(elapsed) + far.step - near.step))
+    == weather.crossing(near, beat_after(elapsed))
 }
 
-pub fn chart() -> Text {
+pub fn Weather.chart(self) -> Text {
   var lines: List<Text> = [
     "Gusts enter at step 1 on these beats, and move one step a beat.",
     "  beat    1       9       17      25",
   ]
-  for index, row in pattern { lines.push("  lane {index + 1}  {row}") }
+  for index, pattern in @patterns { lines.push("  lane {index + 1}  {symbols(pattern)}") }
   strengths = Gust.all.map(gust => "{gust.symbol} {gust.name} {gust.knots}")
   lines.push("In knots: {strengths.join(", ")}.")
   lines.join("\n")
 }
 
-test "the pattern has a gust or a lull for every lane and beat" {
-  expect pattern.size == square.lanes and pattern.all(row => row.size == beats)
+test "the common's weather has a gust or a lull for every lane and beat" {
+  expect common_symbols.all(row => row.size == beats)
   lane = each(1..=square.lanes)
   for beat in 1..=beats {
-    expect (entering(lane, beat)?.symbol else ".").bytes == [pattern[lane - 1][beat - 1]]
+    expect (common.entering(lane, beat)?.symbol else ".").bytes
+      == [common_symbols[lane - 1][beat - 1]]
   }
 }
 
 test "a gust is at step 1 on the beat that it enters, and may finish in the next cycle" {
-  expect crossing(Square { lane: 8, step: 1 }, 1) == :gale
-  expect crossing(Square { lane: 8, step: 32 }, 32) == :gale
-  expect crossing(Square { lane: 8, step: 2 }, 1) is none
-  expect crossing(Square { lane: 2, step: 20 }, 4) == :squall  // It entered on beat 17.
+  expect common.crossing(Square { lane: 8, step: 1 }, 1) == :gale
+  expect common.crossing(Square { lane: 8, step: 32 }, 32) == :gale
+  expect common.crossing(Square { lane: 8, step: 2 }, 1) is none
+  expect common.crossing(Square { lane: 2, step: 20 }, 4) == :squall  // It entered on beat 17.
+}
+
+test "a pattern is read back from its symbols, in either case" (pattern: Pattern) {
+  expect parse_pattern(symbols(pattern)) == pattern
+  expect parse_pattern(symbols(pattern).lower_ascii()) == pattern
 }

@@ -4,7 +4,7 @@ import ./moor { Moor, Sound }
 import ./note
 import ./pipe { Jumps, Knots, Pipe }
 import ./refusal { Refusal }
-import ./square { Square }
+import ./square { Lane, Square }
 import ./weather { Beat }
 import ./wording
 
@@ -14,13 +14,19 @@ pub fn whole_cycle(moor: Moor, place: Square) -> Text {
   claim succeeds == (moor.pipe_at(place) is not none)
   claim if succeeds {
     every beat: Beat {
-      if weather.crossing(place, beat) is not none { result.contains(gust_row(moor, place, beat)) }
+      if moor.weather.crossing(place, beat) is not none {
+        result.contains(gust_row(moor, place, beat))
+      }
     }
   }
 
+  claim if succeeds and is_becalmed(moor, place.lane) { result.contains(no_gust(place.lane)) }
+
   (tower, introduction) = introduce(moor, place)
   var lines: List<Text> = [introduction, thresholds(tower)]
-  lines.append(gusty_beats(place).map(beat => gust_row(moor, place, beat)))
+  gusty = gusty_beats(moor, place)
+  if gusty.is_empty() { lines.push(no_gust(place.lane)) }
+  lines.append(gusty.map(beat => gust_row(moor, place, beat)))
 
   shelters = shelters_of(moor, place).map(other => other.name())
   lines.push(
@@ -42,7 +48,7 @@ fn gust_row(moor: Moor, place: Square, beat: Beat) -> Text {
     some(tone) => result.ends_with(" {note.nearest(tone.frequency).name()}, overblown")
   }
 
-  gust = weather.crossing(place, beat) else panic("a gusty beat has a gust")
+  gust = moor.weather.crossing(place, beat) else panic("a gusty beat has a gust")
   wind = "{moor.wind_at(place, gust.knots)} of a {gust.name}'s {gust.knots} knots"
   "  beat {"{beat}".pad_end(3)} {wind.pad_end(27)} {outcome(moor.sound_at(place, beat))}"
 }
@@ -58,9 +64,17 @@ pub fn one_beat(moor: Moor, place: Square, beat: Beat) -> Text {
     }
   }
 
+  claim if succeeds and is_becalmed(moor, place.lane) { result.contains(no_gust(place.lane)) }
+
   (tower, introduction) = introduce(moor, place)
-  gust = weather.crossing(place, beat) else {
-    gusts = "Gusts cross it on {wording.beats(gusty_beats(place))}."
+  gust = moor.weather.crossing(place, beat) else {
+    gusty = gusty_beats(moor, place)
+    gusts = if gusty.is_empty() {
+      no_gust(place.lane)
+    } else {
+      "Gusts cross it on {wording.beats(gusty)}."
+    }
+
     return "{introduction}\nIt's silent on beat {beat}, as no gust is there.\n{gusts}"
   }
 
@@ -93,6 +107,12 @@ fn introduce(moor: Moor, place: Square) -> (Pipe, Text) {
 
   (tower, text)
 }
+
+spec fn is_becalmed(moor: Moor, lane: Lane) -> Bool {
+  every beat: Beat { moor.weather.entering(lane, beat) is none }
+}
+
+fn no_gust(lane: Lane) -> Text { "No gust blows down lane {lane}." }
 
 fn thresholds(tower: Pipe) -> Text {
   jump = "{jump_to(tower, 1)} and {jump_to(tower, 2)}"
@@ -127,14 +147,14 @@ fn explain_sound(tower: Pipe, sound: Sound) -> Text {
   "It sounds {pitch}, overblown to {sound.tone.multiple} times its lowest frequency.\n{wind}"
 }
 
-fn gusty_beats(place: Square) -> List<Beat> {
+fn gusty_beats(moor: Moor, place: Square) -> List<Beat> {
   claim every beat: Beat {
-    result.has(beat) == (weather.crossing(place, beat) is not none)
+    result.has(beat) == (moor.weather.crossing(place, beat) is not none)
   }
 
   var found = List<Beat>()
   for beat in 1..=weather.beats {
-    if weather.crossing(place, beat) is not none { found.push(beat) }
+    if moor.weather.crossing(place, beat) is not none { found.push(beat) }
   }
 
   found

@@ -54,6 +54,17 @@ test "a wrong note is put down to too much wind" {
     .contains("It sounds F1 (42.9 Hz, 31 cents flat), as it was built to.")
 }
 
+test "a lane without gusts is said to have none" {
+  var built = sample()
+  built.weather.patterns[1] = [none; 32]
+  expect whole_cycle(built, at(2, 9)).lines()[3..5]
+    == ["No gust blows down lane 2.", "It's sheltered by 2:1, 2:2."]
+  expect one_beat(built, at(2, 9), 17).ends_with("""
+    It's silent on beat 17, as no gust is there.
+    No gust blows down lane 2.
+    """)
+}
+
 test "only a pipe can be asked about" {
   place = at(2, each(2, 3))
   expect whole_cycle(sample(), place) fails Refusal { .. }
@@ -113,10 +124,14 @@ test "an explanation names the note that's in the score, and is silent when the 
 // This compares the two texts that a player reads.
 fn expect_why_to_match_score(built: Moor, place: Square) {
   summary = whole_cycle(built, place).lines().map(line => line.words().list().join(" "))
+  calm = "No gust blows down lane {place.lane}."
+  is_calm = built.weather.patterns[place.lane - 1].all(gust => gust is none)
+  expect summary.has(calm) == is_calm
 
   for beat in 1..=32 {
     labels = score.line_after(built, beat - 1).cut_last('|').1 else panic("a line has a roll")
     story = one_beat(built, place, beat)
+    expect story.contains(calm) == is_calm
     row = summary.first_where(line => line.starts_with("beat {beat} "))
     match labels.split(',').first_where(label => label.ends_with(" {place.name()}")) {
       none => {
