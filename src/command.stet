@@ -6,6 +6,7 @@ import ./note
 import ./pipe { Length, Pipe }
 import ./refusal { Refusal }
 import ./square { Lane, Square }
+import ./venue { Venue }
 import ./weather { Beat }
 
 pub type Command =
@@ -19,6 +20,8 @@ pub type Command =
   | why(Square, Beat?)
   | join(name: Name, key: Text?)
   | build(Square, Order)
+  | visit(Venue)
+  | found
 
 table Verb | arguments: Str = ""    | purpose: Str {
   look     | "[LANE]"               | "draw the moor, or list what stands in a lane"
@@ -33,6 +36,8 @@ table Verb | arguments: Str = ""    | purpose: Str {
   cap      | "SQUARE"               | "cap a pipe: an octave lower, odd overtones only"
   uncap    | "SQUARE"               | "take its cap off"
   remove   | "SQUARE"               | "take down a pipe or a shutter"
+  visit    | "[NAME]"               | "go to that builder's moor, or to the common"
+  found    | ""                     | "found a moor of your own, and go there"
   help     | ""                     | "show this list"
   quit     | ""                     | "leave"
 }
@@ -77,6 +82,9 @@ pub fn parse(line: [u8]) -> Command? fails Refusal {
     (:cap, [place]) => :build(parse_square(place), :set_cap(true))
     (:uncap, [place]) => :build(parse_square(place), :set_cap(false))
     (:remove, [place]) => :build(parse_square(place), :remove)
+    (:visit, []) => :visit(:common)
+    (:visit, [keeper]) => :visit(:kept_by(parse_name(keeper)))
+    (:found, []) => :found
     else => fail Refusal { reason: "Type it as: {verb.usage()}" }
   }
 }

@@ -13,6 +13,13 @@ pub fn Listener.new(news: News, now: Size) -> Listener {
 
 pub fn Listener.is_behind(self, now: Size) -> Bool { @last_heard < now }
 
+// Follows another moor's news from now on, and keeps the listener's place in the beat.
+pub fn Listener.move(edit self, news: News) {
+  claim @last_heard == old @last_heard and @changes_known == news.count
+
+  @changes_known = news.count
+}
+
 // Returns the news, and then a line for each beat that this listener hasn't had. One that's more
 // than a cycle behind is told so, and skips to the present.
 pub fn Listener.catch_up(edit self, moor: Moor, news: News, now: Size) -> Text {

@@ -2,6 +2,7 @@
 import codec
 import sha256
 import tasks
+import time
 import server/scenarios {
   checkpoint, power_loss, send_sigterm, set_disk_fault, start, wait, write_bytes,
 }
@@ -513,6 +514,130 @@ test "a visitor who asks about any beat is told what the score has on it" {
   })
 }
 
+// ## Founding and visiting
+
+// Each beat of the score that isn't silent, as in "3 C4 1:3".
+fn tune(connection: Str) -> List<Text> {
+  lines = send(connection, "score").lines()[3..].map(line => "{line}")
+  expect lines.size == 32
+  lines.flat_map(line => labels_in(line).map(label => "{beat_of(line)} {label}"))
+}
+
+fn is_refused(connection: Str, line: Str) -> Bool { send(connection, line).starts_with("! ") }
+
+fn found(keeper: Str) -> Text {
+  come_back = join(keeper)
+  expect send(keeper, "found") == "You're on {keeper}'s moor."
+  come_back
+}
+
+// The last program without founded moors wrote this on 7 January 2027, when ann, bob and cy joined
+// and ann typed `pipe 1:1 D4`.
+const old_journal: [u8] = embed "../test/data/before_moors.journal"
+
+const old_keys: Map<Text, Text> = Map.of_pairs([
+  ("ann", "25dce08a14902d9a917cf29b72ff634d"),
+  ("bob", "3a74b4c3b0f98c1712e8c663c99da3ea"),
+  ("cy", "c75266095de18cb1fe10c71afcf02f8c"),
+])
+
+fn come_back_with_old_key(name: Str) {
+  expect send(name, "join {name} {old_keys[name]}") == "Welcome back, {name}."
+}
+
+fn the_old_moor_is_the_common() {
+  expect send("ann", "found") == not_joined
+  for name in ["ann", "bob", "cy"] { come_back_with_old_key(name) }
+  expect tune("ann") == ["1 D4 1:1", "17 D4 1:1"]
+  expect send("ann", "visit ann") == "! Nobody of that name has a moor."
+}
+
+fn ann_founds_a_moor() {
+  expect send("ann", "found") == "You're on ann's moor."
+  expect tune("ann") == []
+  expect send("ann", "pipe 1:3 C4").ends_with("\nIt sings C4 on beats 3 19.")
+  expect send("ann", "found") == "! You have a moor already. To go there, type: visit ann"
+  expect tune("ann") == ["3 C4 1:3", "19 C4 1:3"]
+  expect tune("bob") == ["1 D4 1:1", "17 D4 1:1"]
+}
+
+test "a server that had one moor gains another" {
+  files: List<(Str, [u8])> = [("data/state.1", old_journal)]
+  scenarios.run(main, settings: ["--listen", "127.0.0.1:8090"], files: files, () => {
+    scenarios.move_clock(
+      (time.parse("2027-01-08T00:00:00Z") else panic("that's a date")) - Clock.now()
+    )
+    the_old_moor_is_the_common()
+    ann_founds_a_moor()
+  })
+}
+
+test "a builder who is named common has a moor like any other" {
+  with_server(() => {
+    _ = found("common")
+    _ = send("common", "pipe 1:1 A3")
+    expect send("visitor", "visit common") == "You're on common's moor."
+    expect tune("visitor").size == 2
+    expect send("visitor", "visit") == "You're on the common."
+    expect tune("visitor") == []
+  })
+}
+
+test "a builder who founds on several connections at once gets one moor" {
+  with_server(() => {
+    come_back = join("ann")
+    for i in 0..3 { _ = send("ann-{i}", come_back) }
+    replies = simulate(only: [], () => tasks.map_index(3, i => send("ann-{i}", "found")))
+    expect replies.count(reply => reply == "You're on ann's moor.") == 1
+    expect replies.count(reply => reply.starts_with("! You have a moor already.")) == 2
+  })
+}
+
+// Sends a listener's line, and returns all that they get in the next two seconds.
+fn heard_after(connection: Str, line: Str) -> List<Text> {
+  reply = scenarios.write_bytes_until(connection, "{line}\n", 2s, _ => false)
+  reply.bytes().utf8_lossy().lines().map(heard => "{heard}")
+}
+
+test "a listener who moves keeps the beat, and gets only the new moor's score and later news" {
+  with_server(() => {
+    _ = found("ann")
+    _ = join("bob")
+    for step in 1..=12 { _ = send("ann", "pipe 4:{step} 100mm") }
+    _ = send("bob", "pipe 4:1 A3")
+    _ = send("cy", "join cy")
+    var heard = heard_after("cy", "listen")[4..].map(line => "{line}")
+    for move in ["visit ann", "visit", "found", "visit nobody", "visit ann"] {
+      heard.append(heard_after("cy", move))
+    }
+
+    _ = send("bob", "remove 4:1")
+    _ = send("ann", "shutter 8:1 50")
+    heard.append(heard_after("cy", ""))
+
+    anns_score = send("ann", "score").lines()[3..].map(line => "{line}")
+    var beat = beat_of(heard[0]) - 1, last_move = ""
+    for line in heard.filter(line => not line.starts_with("* ") and not line.starts_with("! ")) {
+      if line.starts_with("You're on") {
+        last_move = line
+        continue
+      }
+
+      beat = beat % 32 + 1
+      expect beat_of(line) == beat
+      match last_move {
+        "You're on ann's moor." => expect line == anns_score[beat - 1]
+        "You're on cy's moor." => expect labels_in(line) == []
+        else => expect labels_in(line).all(label => label.ends_with(" 4:1"))
+      }
+    }
+
+    expect heard.size > 30
+    expect heard.filter(line => line.starts_with("* "))
+      == ["* 8:1 now has ann's shutter, 50% open."]
+  })
+}
+
 // ## Against a plain model
 
 type Player = ann | bob | cy  // Each is both a name, and a connection that may ask for any name.
@@ -522,6 +647,8 @@ type Action =
   | ask_for(Player, name: Player)
   | show_key(Player, name: Player, key_of: Player)
   | give(Player, Site, Order)
+  | found(Player)
+  | visit(Player, keeper: Player?)
   | hang_up(Player)
   | pass_four_days
   | set_date_back
@@ -540,7 +667,8 @@ type Model {
   keys: Map<Player, Text> = Map(),
   last_active: Map<Text, Int> = Map(),
   joined_as: Map<Player, Player> = Map(),
-  works: Map<Square, Work> = Map(),
+  visiting: Map<Player, Player> = Map(),  // A connection that isn't listed is on the common.
+  moors: Map<Player?, Moor> = Map.of_pairs([(none, Moor {})]),  // By keeper.
   today: Int = 0,
 }
 
@@ -548,24 +676,40 @@ fn Model.note_activity(edit self, name: Player) {
   @last_active[name.name] = max(@last_active.get(name.name) else @today, @today)
 }
 
-fn Model.is_ruin(self, work: Work) -> Bool { @today - @last_active[work.builder] >= 7 }
+fn Model.is_welcome(self, keeper: Player?, name: Str) -> Bool {
+  keeper is none or keeper?.name == name
+}
+
+fn Model.is_ruin(self, keeper: Player?, work: Work) -> Bool {
+  keeper?.name != work.builder and @today - @last_active[work.builder] >= 7
+}
+
+fn Model.arrival(self, keeper: Player?) -> Text {
+  host = keeper else return "You're on the common."
+  "You're on {host.name}'s moor."
+}
+
+fn visit_line(keeper: Player?) -> Text { "visit {keeper?.name else ""}" }
 
 // Returns whether the order should be accepted.
 fn Model.obey(edit self, player: Player, place: Square, order: Order) -> Bool {
   name = @joined_as.get(player) else return false
   builder = Name.of(name.name) else panic("each player has a valid name")
-  standing = copy @works.get(place)
+  keeper: Player? = @visiting.get(player)
+  if not @is_welcome(keeper, builder) { return false }
+  standing = copy @moors[keeper].works.get(place)
   if standing is some(work) and work.builder != builder {
-    if order is not :remove or not @is_ruin(work) { return false }
+    if order is not :remove or not @is_ruin(keeper, work) { return false }
   }
 
+  edit works = @moors[keeper].works
   match order {
-    :raise(structure) => @works[place] = Work { builder, structure }
+    :raise(structure) => works[place] = Work { builder, structure }
     :set_cap(is_capped) => {
       some(:tower(tower)) = standing?.structure else return false
-      @works[place] = Work { builder, structure: :tower(Pipe { length: tower.length, is_capped }) }
+      works[place] = Work { builder, structure: :tower(Pipe { length: tower.length, is_capped }) }
     }
-    :remove => if @works.swap_remove(place) is none { return false }
+    :remove => if works.swap_remove(place) is none { return false }
   }
 
   @note_activity(name)
@@ -604,8 +748,29 @@ fn Model.play(edit self, action: Action) {
       is_accepted = @obey(player, site.square(), order)
       expect reply.starts_with(if is_accepted { "{site.square().name()} " } else { "! " })
     }
+    :found(player) => {
+      reply = send(player.name, "found")
+      if @joined_as.get(player) is some(name) and not @moors.has(name) {
+        @moors[name] = Moor {}
+        @visiting[player] = name
+        @note_activity(name)
+        expect reply == @arrival(name)
+      } else {
+        expect reply.starts_with("! ")
+      }
+    }
+    :visit(player, keeper) => {
+      reply = send(player.name, visit_line(keeper))
+      if @moors.has(keeper) {
+        expect reply == @arrival(keeper)
+        if keeper is some(host) { @visiting[player] = host } else { @visiting.swap_remove(player) }
+      } else {
+        expect reply.starts_with("! ")
+      }
+    }
     :hang_up(player) => {
       hang_up(player.name)
+      @visiting.swap_remove(player)
       @joined_as.swap_remove(player)
     }
     :pass_four_days => @move_date(4)
@@ -624,12 +789,20 @@ fn Model.move_date(edit self, days: Int) {
   @today += days
 }
 
+fn Model.expect_same_moors(self) {
+  for keeper in @moors.keys() { @expect_same_moor(keeper) }
+}
+
 // A visitor is shown the model's works, and hears them.
-fn Model.expect_same_moor(self) {
-  built = Moor { works: Map.of(@works.keys().sorted(), place => (place, copy @works[place])) }
+fn Model.expect_same_moor(self, keeper: Player?) {
+  expect send("visitor", visit_line(keeper)) == @arrival(keeper)
+  modeled = @moors[keeper]
+  works = Map.of(modeled.works.keys().sorted(), place => (place, copy modeled.works[place]))
+  built = Moor { works, weather: modeled.weather }
   lanes: List<Lane> = [3, 4]
   for lane in lanes {
-    expect send("visitor", "look {lane}") == view.lane_details(built, lane, work => @is_ruin(work))
+    expect send("visitor", "look {lane}")
+      == view.lane_details(built, lane, work => @is_ruin(keeper, work))
   }
 
   expect send("visitor", "score").lines()[3..].map(line => labels_in(line)) == modeled_labels(built)
@@ -654,7 +827,7 @@ fn expect_server_to_follow_model(actions: [Action]) {
     for action in opening { model.play(action) }
     for action in actions {
       model.play(action)
-      model.expect_same_moor()
+      model.expect_same_moors()
     }
   })
 }
@@ -663,13 +836,28 @@ test "whatever three players do, the server agrees with a plain model" (actions:
   expect_server_to_follow_model(actions)
 }
 
-test "only an accepted join or order keeps works from ruin, and a power cut doesn't undo that" {
+// Ann founds a moor and raises a pipe there, and bob comes to see.
+const founding: List<Action> = [
+  :found(:ann),
+  :give(:ann, :tail, :raise(:tower(Pipe { length: 584 }))),
+  :visit(:bob, :ann),
+]
+
+test "whatever three players do on a founded moor, the server agrees with the model" (
+  actions: Actions,
+) {
+  expect_server_to_follow_model(founding + actions)
+}
+
+test "only an accepted join or change keeps works from ruin, and a power cut doesn't undo that" {
   attempt: Action = each(
     :show_key(:cy, :ann, :ann),
     :give(:ann, :tail, :set_cap(false)),
     :give(:ann, :beside, :remove),
     :show_key(:cy, :ann, :bob),
     :ask_for(:cy, :ann),
+    :found(:ann),
+    :visit(:ann, none),
   )
   expect_server_to_follow_model([
     attempt,

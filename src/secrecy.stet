@@ -4,37 +4,48 @@ part of state
 
 // Every way in which a command consults the State. Add a case for each new one.
 pub type Question =
-  | moor
-  | news
-  | is_ruin(Work, Moment)
+  | moor(Venue)
+  | news_of(Venue)
+  | has_moor(Venue)
+  | is_ruin(Venue, Work, Moment)
   | add_builder(Name, KeyHash, Moment)
   | is_key_of(Name, guess: KeyHash)
   | mark_active(Name, Moment)
-  | build(builder: Name, Square, Order, Moment)
+  | build(Venue, builder: Name, Square, Order, Moment)
+  | found(keeper: Name, Moment)
 
 type Answer = moor(Moor) | news(News) | truth(Bool) | changed(Moor, News) | refused(Refusal)
 
 fn answer(state: State, question: Question) -> Answer fails nothing {
   var draft = copy state
   match question {
-    :moor => :moor(state.moor())
-    :news => :news(state.news)
-    :is_ruin(work, now) => :truth(state.is_ruin(work, now))
+    :moor(venue) => :moor(state.moor(venue))
+    :news_of(venue) => :news(state.news_of(venue))
+    :has_moor(venue) => :truth(state.has_moor(venue))
+    :is_ruin(venue, work, now) => :truth(state.is_ruin(venue, work, now))
     :is_key_of(name, guess) => :truth(state.is_key_of(name, guess))
     :add_builder(name, key_hash, now) => {
       // allow(lost-edit): Each question is tried on a copy, and only its answer is kept.
       draft.add_builder(name, key_hash, now) catch refusal { return :refused(refusal) }
-      :changed(draft.moor(), draft.news)
+      changed(draft, :common)
     }
     :mark_active(name, now) => {
       draft.mark_active(name, now)
-      :changed(draft.moor(), draft.news)
+      changed(draft, :common)
     }
-    :build(builder, place, order, now) => {
-      draft.build(builder, place, order, now) catch refusal { return :refused(refusal) }
-      :changed(draft.moor(), draft.news)
+    :build(venue, builder, place, order, now) => {
+      draft.build(venue, builder, place, order, now) catch refusal { return :refused(refusal) }
+      changed(draft, venue)
+    }
+    :found(keeper, now) => {
+      draft.found(keeper, now) catch refusal { return :refused(refusal) }
+      changed(draft, :kept_by(keeper))
     }
   }
+}
+
+fn changed(draft: State, venue: Venue) -> Answer {
+  :changed(draft.moor(venue), draft.news_of(venue))
 }
 
 // Giving a name another key changes no answer and no refusal, except to a guess of one of the two.

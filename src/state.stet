@@ -1,5 +1,5 @@
 // What's saved, and the rules for changing it.
-part secrecy
+part estates, secrecy
 
 import server/rules
 import server/saved_state
@@ -10,20 +10,30 @@ import ./name { Name }
 import ./news { Change, News }
 import ./refusal { Refusal }
 import ./square { Square }
+import ./venue { Venue }
+import ./weather { Weather }
 
 const max_builders = 100_000
-const max_works_each = 32
+const max_works_each = 32  // On one moor, for anyone but its keeper.
 const time_to_ruin = 24h * 7
 
 pub type KeyHash = [u8; 32]
 
-// A builder is active whenever they join or build.
+// A builder is active whenever they join, or change any moor.
 data Builder { key_hash: KeyHash, last_active: Moment }
 
 pub type State {
   builders: store.Table<Name, Builder> = store.Table(max_rows: max_builders),
+
+  // The common.
   works: store.Table<Square, Work> = store.Table(max_rows: square.lanes * square.steps),
-  pub readonly news: News = News {},
+  news: News = News {},
+
+  // The founded moors, by their keepers' names.
+  estates: store.Table<Name, Estate> = store.Table(max_rows: max_moors),
+  estate_works: store.Table<(Name, Square), Work> =
+    store.Table(max_rows: max_moors * square.lanes * square.steps),
+  estate_news: store.Table<Name, News> = store.Table(max_rows: max_moors),
 }
 
 pub State is store.Tables
@@ -123,42 +133,96 @@ pub fn State.mark_active(edit self, name: Name, now: Moment) {
 }
 
 // A builder who stays away leaves ruins, which go on sounding until somebody removes them. Without
-// that, the moor would fill up for good.
-pub fn State.is_ruin(self, work: Work, now: Moment) -> Bool {
+// that, the moor would fill up for good. A keeper's own moor is theirs to fill.
+pub fn State.is_ruin(self, venue: Venue, work: Work, now: Moment) -> Bool {
+  if venue == :kept_by(work.builder) { return false }
   owner = @builders.get(work.builder) else panic("a builder is never removed")
   now - owner.last_active >= time_to_ruin
 }
 
-// ## The moor
+// ## The moors
 
-pub fn State.moor(self) -> Moor {
-  // The moor that players see and hear has the saved works, and no others.
-  claim every place: Square { result.works.get(place) == @works.get(place) }
-
-  Moor { works: @works.all().to_map() }
-}
-
-pub fn saved_moor() -> Moor { database.state().moor() }
-
-pub fn State.build(edit self, builder: Name, place: Square, order: Order, now: Moment) {
-  // **Ownership.** An order leaves every other square alone. It leaves another builder's work
-  // alone too, unless they've been away for a week.
-  claim every other: Square {
-    other == place or @works.get(other) == (old @works).get(other)
+pub fn State.moor(self, venue: Venue) -> Moor {
+  // The moor that players see and hear has the saved works and weather, and no others.
+  claim every place: Square { result.works.get(place) == @work_at(venue, place) }
+  claim match venue {
+    :common => result.weather == weather.common
+    :kept_by(keeper) => result.weather == @estates.get(keeper)?.weather
   }
 
-  claim if (old @works).get(place) is some(work) and work.builder != builder {
-    @works.get(place) == work
-      or ((old @builders).get(work.builder) is some(owner)
-        and now - owner.last_active >= 168h
-        and not @works.has(place))
+  match venue {
+    :common => Moor { works: @works.all().to_map(), weather: weather.common }
+    :kept_by(keeper) => Moor {
+      works: Map.of(@estate_works.all().under(keeper).to_list(), ((key, work)) => (key.1, work)),
+      weather: @estate(keeper).weather,
+    }
+  }
+}
+
+pub fn saved_moor(venue: Venue) -> Moor { database.state().moor(venue) }
+
+fn State.work_at(self, venue: Venue, place: Square) -> Work? {
+  match venue {
+    :common => @works.get(place)
+    :kept_by(keeper) => @estate_works.get((keeper, place))
+  }
+}
+
+fn State.set_work(edit self, venue: Venue, place: Square, work: Work?) {
+  match (venue, work) {
+    (:common, some(built)) => @works.put(place, built)
+    (:common, none) => @works.remove(place)
+    (:kept_by(keeper), some(built)) => @estate_works.put((keeper, place), built)
+    (:kept_by(keeper), none) => @estate_works.remove((keeper, place))
+  }
+}
+
+pub fn State.news_of(self, venue: Venue) -> News {
+  match venue {
+    :common => @news
+    :kept_by(keeper) => @estate_news.get(keeper) else News {}
+  }
+}
+
+fn State.announce(edit self, venue: Venue, take change: Change) {
+  var told = copy @news_of(venue)
+  told.record(change)
+  match venue {
+    :common => @news = told
+    :kept_by(keeper) => @estate_news.put(keeper, told)
+  }
+}
+
+pub fn State.build(
+  edit self,
+  venue: Venue,
+  builder: Name,
+  place: Square,
+  order: Order,
+  now: Moment,
+) {
+  spec was = (old self).work_at(venue, place)
+
+  // **Ownership.** An order leaves every other square alone, on every moor. It leaves another
+  // builder's work alone too, unless it's abandoned.
+  claim every elsewhere: Venue {
+    every other: Square {
+      (elsewhere == venue and other == place)
+        or @work_at(elsewhere, other) == (old self).work_at(elsewhere, other)
+    }
+  }
+
+  claim identical(@estates, old @estates)
+  claim if was is some(work) and work.builder != builder {
+    @work_at(venue, place) == work
+      or ((old self).is_abandoned(venue, work, now) and @work_at(venue, place) is none)
   }
 
   // An accepted order leaves what was asked for on its square, and a refused one, what was there.
   claim if succeeds {
-    order.is_fulfilled(builder, (old @works).get(place), @works.get(place))
+    order.is_fulfilled(builder, was, @work_at(venue, place))
   } else {
-    @works.get(place) == (old @works).get(place)
+    @work_at(venue, place) == was
   }
 
   // Building keeps the builder's works from ruin, and nobody else's.
@@ -168,29 +232,57 @@ pub fn State.build(edit self, builder: Name, place: Square, order: Order, now: M
 
   claim @builders.differs_only_at(old @builders, builder)
 
-  // A fair order is accepted. The limit of 32 only stops a builder from taking another square.
-  claim match (old @works).get(place) {
-    none => succeeds == (order is :raise(_) and (old self).count_works_of(builder) < 32)
-    some(work) if work.builder == builder => succeeds == order.suits(work)
-    some(work) => (old @builders).get(work.builder) is some(owner)
-      and succeeds == (order is :remove and now - owner.last_active >= 168h)
+  // A fair order is accepted, from one who is welcome there. The limit of 32 only stops a builder
+  // from taking another square, and never at home.
+  spec has_room = venue == :kept_by(builder) or (old self).count_works_of(venue, builder) < 32
+  spec is_fair = match was {
+    none => order is :raise(_) and has_room
+    some(work) if work.builder == builder => order.suits(work)
+    some(work) => order is :remove and (old self).is_abandoned(venue, work, now)
   }
 
-  standing = @works.get(place)
-  is_ruin = standing is some(existing) and @is_ruin(existing, now)
+  claim succeeds == ((old self).is_welcome(venue, builder) and is_fair)
+
+  if not @may_build(venue, builder) {
+    fail Refusal { reason: "Only this moor's keeper and guests may change it." }
+  }
+
+  standing = @work_at(venue, place)
+  is_ruin = standing is some(existing) and @is_ruin(venue, existing, now)
   work = building.outcome(standing, is_ruin, builder, order)
   @mark_active(builder, now)
   if work == standing { return }
-  if standing is none and @count_works_of(builder) >= max_works_each {
+  is_at_home = venue == :kept_by(builder)
+  if standing is none and not is_at_home and @count_works_of(venue, builder) >= max_works_each {
     fail Refusal { reason: "You have {max_works_each} things standing. Remove one first." }
   }
 
-  if work is some(built) { @works.put(place, built) } else { @works.remove(place) }
-  @news.record(Change { builder, place, work })
+  @set_work(venue, place, work)
+  @announce(venue, Change { builder, place, work })
 }
 
-fn State.count_works_of(self, builder: Name) -> Int {
-  claim result == @works.entries().count(((_, work)) => work.builder == builder)
+// Who may build, and what's a ruin, as README.md has them. These don't call `may_build` or
+// `is_ruin`, so that a slip there can't change the claims too.
+spec fn State.is_welcome(self, venue: Venue, builder: Name) -> Bool {
+  venue is :common or venue == :kept_by(builder)
+}
 
-  @works.all().values().count(work => work.builder == builder)
+spec fn State.is_abandoned(self, venue: Venue, work: Work, now: Moment) -> Bool {
+  venue != :kept_by(work.builder)
+    and @builders.get(work.builder) is some(owner)
+    and now - owner.last_active >= 168h
+}
+
+fn State.count_works_of(self, venue: Venue, builder: Name) -> Int {
+  claim result == match venue {
+    :common => @works.entries().count(((_, work)) => work.builder == builder)
+    :kept_by(keeper) =>
+      @estate_works.entries().count(((key, work)) => key.0 == keeper and work.builder == builder)
+  }
+
+  match venue {
+    :common => @works.all().values().count(work => work.builder == builder)
+    :kept_by(keeper) =>
+      @estate_works.all().under(keeper).values().count(work => work.builder == builder)
+  }
 }

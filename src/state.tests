@@ -12,29 +12,29 @@ fn with_builders() -> State {
 
 test "a builder at the limit can still rebuild, and removing makes room" {
   var state = with_builders()
-  for step in 1..=32 { state.build("ann", at(1, step), shutter, start) }
-  expect state.build("ann", at(2, 1), shutter, start) fails Refusal { .. }
-  state.build("bob", at(3, 1), shutter, start)
-  state.build("ann", at(1, 1), :raise(:shutter(60)), start)
-  state.build("ann", at(1, 2), :remove, start)
-  state.build("ann", at(2, 1), shutter, start)
-  expect state.moor().works.size == 33
+  for step in 1..=32 { state.build(:common, "ann", at(1, step), shutter, start) }
+  expect state.build(:common, "ann", at(2, 1), shutter, start) fails Refusal { .. }
+  state.build(:common, "bob", at(3, 1), shutter, start)
+  state.build(:common, "ann", at(1, 1), :raise(:shutter(60)), start)
+  state.build(:common, "ann", at(1, 2), :remove, start)
+  state.build(:common, "ann", at(2, 1), shutter, start)
+  expect state.moor(:common).works.size == 33
 }
 
 test "an order that changes nothing isn't news" {
   var state = with_builders()
-  for _ in 0..2 { state.build("ann", at(1, 1), shutter, start) }
+  for _ in 0..2 { state.build(:common, "ann", at(1, 1), shutter, start) }
   expect state.news.count == 1
 }
 
 test "a work is a ruin from a week after its builder last built, and not if the clock goes back" {
   var state = with_builders()
-  state.build("ann", at(1, 1), shutter, start)
-  state.build("ann", at(1, 2), shutter, start + 24h)
+  state.build(:common, "ann", at(1, 1), shutter, start)
+  state.build(:common, "ann", at(1, 2), shutter, start + 24h)
   too_soon = each(start - 1_000h, start + 168h, start + 192h - 1ms)
-  expect state.build("bob", at(1, 1), :remove, too_soon) fails Refusal { .. }
-  state.build("bob", at(1, 1), :remove, start + 192h)
-  expect state.moor().works.keys() == [at(1, 2)]
+  expect state.build(:common, "bob", at(1, 1), :remove, too_soon) fails Refusal { .. }
+  state.build(:common, "bob", at(1, 1), :remove, start + 192h)
+  expect state.moor(:common).works.keys() == [at(1, 2)]
 }
 
 test "there's room for 100,000 names" {
@@ -45,12 +45,52 @@ test "there's room for 100,000 names" {
   }
 }
 
+// ## Founded moors
+
+const anns: Venue = :kept_by("ann")
+
+fn with_anns_moor() -> State {
+  var state = with_builders()
+  state.found("ann", start)
+  state
+}
+
+test "there's room for 1,000 moors" {
+  var state = with_builders()
+  for i in 0..1_000 {
+    keeper: Name = "name-{i}"
+    state.add_builder(keeper, [0; 32], start)
+    state.found(keeper, start)
+  }
+
+  expect state.found("ann", start) fails Refusal { reason: "There's no room for new moors." }
+}
+
+test "a keeper may fill their own moor, and that doesn't count on the common" {
+  var state = with_anns_moor()
+  for lane in 1..=8 {
+    for step in 1..=32 { state.build(anns, "ann", at(lane, step), shutter, start) }
+  }
+
+  for step in 1..=32 { state.build(:common, "ann", at(1, step), shutter, start) }
+  expect state.build(:common, "ann", at(2, 1), shutter, start) fails Refusal { .. }
+  expect state.moor(anns).works.size == 256
+}
+
+test "a keeper's name may begin with another's" {
+  var state = with_anns_moor()
+  state.add_builder("anna", [3; 32], start)
+  state.found("anna", start)
+  state.build(:kept_by("anna"), "anna", at(1, 1), shutter, start)
+  expect state.moor(anns) == Moor {} and state.news_of(anns).count == 0
+}
+
 // ## The store's rules
 
 // Returns the rule that's broken if `change` is made at `now`, after ann has built at 1:1.
 fn broken_rule(now: Moment, change: fn(edit State)) -> Text? {
   var before = with_builders()
-  before.build("ann", at(1, 1), shutter, start)
+  before.build(:common, "ann", at(1, 1), shutter, start)
   var after = copy before, tx = saved_state.fake_tx("", now)
   change(edit after)
   saved_state.run_rules(before, after, edit tx)
@@ -98,8 +138,9 @@ test "the store lets a change that isn't the builder's do nothing but remove a r
 
 test "the store lets a builder change their own work, but not give it away" {
   now = start + 1h
-  expect broken_rule(now, state => state.build("ann", at(1, 1), :raise(:shutter(0)), now)) is none
-  expect broken_rule(now, state => state.build("ann", at(1, 1), :remove, now)) is none
+  expect broken_rule(now, state => state.build(:common, "ann", at(1, 1), :raise(:shutter(0)), now))
+    is none
+  expect broken_rule(now, state => state.build(:common, "ann", at(1, 1), :remove, now)) is none
 
   broken = broken_rule(now, state => {
     state.mark_active("ann", now)

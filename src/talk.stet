@@ -15,8 +15,8 @@ import ./refusal { Refusal }
 import ./score
 import ./square { Square }
 import ./state { database }
+import ./venue { Venue }
 import ./view
-import ./weather
 import ./why
 
 const max_line_size = 256
@@ -34,6 +34,7 @@ pub const options: listener.Options = listener.Options {
 type Session {
   source: u64,
   beat: Metronome,
+  venue: Venue = :common,
   listener: Listener? = none,
   builder: Name? = none,
   has_sent_command: Bool = false,
@@ -42,7 +43,8 @@ type Session {
 
 pub fn handle_connection(edit connection: listener.Connection, beat: Metronome) {
   // **Identity.** A connection only builds under a name that it was given, or showed the key to.
-  claim before state.State.build(_, builder, _, _, _) { has_joined_as(builder) }
+  claim before state.State.build(_, _, builder, _, _, _) { has_joined_as(builder) }
+  claim before state.State.found(_, keeper, _) { has_joined_as(keeper) }
 
   // Nothing is saved while an earlier reply, which may hold a key, has yet to go out.
   claim before saved_state.Database.change { has_sent_every_reply() }
@@ -78,7 +80,7 @@ fn Session.running_score(edit self) -> Text {
   now = @beat.elapsed()
   if edit @listener is some(listening) and listening.is_behind(now) {
     saved = database.state()
-    return listening.catch_up(saved.moor(), saved.news, now)
+    return listening.catch_up(saved.moor(@venue), saved.news_of(@venue), now)
   }
 
   ""
@@ -117,13 +119,23 @@ fn Session.unknown_command(edit self) -> Text {
 }
 
 fn Session.run(edit self, request: Command) -> Text {
-  // Only an order builds. It's passed on as it was given, under the connection's present name, and
-  // it's only confirmed if it was accepted.
-  claim before state.State.build(_, builder, place, order, _) {
-    request == :build(place, order) and builder == old @builder
+  // Only an order builds. It's passed on as it was given, under the connection's present name and
+  // on its present moor, and it's only confirmed if it was accepted.
+  claim before state.State.build(_, venue, builder, place, order, _) {
+    request == :build(place, order) and builder == old @builder and venue == old @venue
   }
 
   claim if succeeds and request is :build(_, _) { state.State.build returned _ }
+
+  claim before state.State.found(_, keeper, _) { request is :found and keeper == old @builder }
+  claim if succeeds and request is :found { state.State.found returned _ }
+
+  // A connection moves only when it asks to, and isn't refused.
+  claim match request {
+    :visit(venue) if succeeds => @venue == venue
+    :found if succeeds => @builder is some(keeper) and @venue == :kept_by(keeper)
+    else => @venue == old @venue
+  }
 
   // Only a join that's accepted changes the connection's name.
   claim if fails { @builder == old @builder }
@@ -135,24 +147,27 @@ fn Session.run(edit self, request: Command) -> Text {
   match request {
     :help => command.help()
     :quit => @end("The wind plays on without you.")
-    :look(none) => view.map(state.saved_moor())
+    :look(none) => view.map(state.saved_moor(@venue))
     :look(some(lane)) => {
       saved = database.state()
       now = Clock.now()
-      view.lane_details(saved.moor(), lane, work => saved.is_ruin(work, now))
+      view.lane_details(saved.moor(@venue), lane, work => saved.is_ruin(@venue, work, now))
     }
-    :weather => weather.common.chart()
-    :score => score.whole_cycle(state.saved_moor())
+    :weather => state.saved_moor(@venue).weather.chart()
+    :score => score.whole_cycle(state.saved_moor(@venue))
     :listen => {
-      if @listener is none { @listener = Listener(database.state().news, @beat.elapsed()) }
+      if @listener is none {
+        @listener = Listener(database.state().news_of(@venue), @beat.elapsed())
+      }
+
       "Listening. You can still type commands, and hush stops the score.\n{score.heading}"
     }
     :hush => {
       @listener = none
       "Hushed."
     }
-    :why(place, none) => why.whole_cycle(state.saved_moor(), place)
-    :why(place, some(beat)) => why.one_beat(state.saved_moor(), place, beat)
+    :why(place, none) => why.whole_cycle(state.saved_moor(@venue), place)
+    :why(place, some(beat)) => why.one_beat(state.saved_moor(@venue), place, beat)
     :join(name, none) => {
       key = joining.sign_up(name, @source)
       @builder = name
@@ -163,18 +178,36 @@ fn Session.run(edit self, request: Command) -> Text {
       @builder = name
       "Welcome back, {name}."
     }
-    :build(place, order) => {
-      builder = @builder else fail Refusal { reason: "To build, first take a name: join NAME" }
-      build(builder, place, order)
+    :build(place, order) => build(@venue, @joined_name(), place, order)
+    :visit(venue) => @visit(venue)
+    :found => {
+      keeper = @joined_name()
+      state.change((draft, now) => draft.found(keeper, now))
+      @visit(:kept_by(keeper))
     }
   }
 }
 
-fn build(builder: Name, place: Square, order: Order) -> Text {
+fn Session.joined_name(self) -> Name {
+  @builder else fail Refusal { reason: "To build, first take a name: join NAME" }
+}
+
+fn Session.visit(edit self, venue: Venue) -> Text {
+  saved = database.state()
+  if not saved.has_moor(venue) { fail Refusal { reason: "Nobody of that name has a moor." } }
+  if venue != @venue and edit @listener is some(listening) { listening.move(saved.news_of(venue)) }
+  @venue = venue
+  match venue {
+    :common => "You're on the common."
+    :kept_by(keeper) => "You're on {keeper}'s moor."
+  }
+}
+
+fn build(venue: Venue, builder: Name, place: Square, order: Order) -> Text {
   (before, after) = state.change((draft, now) => {
-    untouched = draft.moor()
-    draft.build(builder, place, order, now)
-    (untouched, draft.moor())
+    untouched = draft.moor(venue)
+    draft.build(venue, builder, place, order, now)
+    (untouched, draft.moor(venue))
   })
 
   news.report(before, after, place)

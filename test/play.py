@@ -156,6 +156,8 @@ floods = {
     "hush": "listen\nhush",
     "quit": "quit",
     "join": come_back,
+    "found": "found",
+    "visit": "listen\nvisit builder-1\nvisit",
     "cap": "cap 1:1\nuncap 1:1",
     "uncap": "uncap 1:1\ncap 1:1",
     "pipe": "pipe 1:1 4000mm\npipe 1:1 100mm",

@@ -1,0 +1,39 @@
+// Founded moors, and who may do what on them.
+part of state
+
+const max_moors = 1_000
+
+// What a keeper decides about their moor.
+data Estate { weather: Weather }
+
+pub fn State.found(edit self, keeper: Name, now: Moment) {
+  // A builder gets a moor exactly when they have none and there's room.
+  claim succeeds == (not (old @estates).has(keeper) and (old @estates).size() < 1_000)
+  claim if succeeds { @estates.get(keeper) == Estate { weather: weather.common } }
+
+  if @estates.has(keeper) {
+    fail Refusal { reason: "You have a moor already. To go there, type: visit {keeper}" }
+  }
+
+  if @estates.size() >= max_moors { fail Refusal { reason: "There's no room for new moors." } }
+  @estates.insert(keeper, Estate { weather: weather.common })
+  @mark_active(keeper, now)
+}
+
+pub fn State.has_moor(self, venue: Venue) -> Bool {
+  match venue {
+    :common => true
+    :kept_by(keeper) => @estates.has(keeper)
+  }
+}
+
+fn State.estate(self, keeper: Name) -> Estate {
+  @estates.get(keeper) else panic("only a founded moor is visited, and none is freed")
+}
+
+fn State.may_build(self, venue: Venue, builder: Name) -> Bool {
+  match venue {
+    :common => true
+    :kept_by(keeper) => builder == keeper
+  }
+}
