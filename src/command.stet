@@ -20,6 +20,7 @@ pub type Command =
   | why(Square, Beat?)
   | join(name: Name, key: Text?)
   | build(Square, Order)
+  | moors
   | visit(Venue)
   | found
 
@@ -36,6 +37,7 @@ table Verb | arguments: Str = ""    | purpose: Str {
   cap      | "SQUARE"               | "cap a pipe: an octave lower, odd overtones only"
   uncap    | "SQUARE"               | "take its cap off"
   remove   | "SQUARE"               | "take down a pipe or a shutter"
+  moors    | ""                     | "list the moors that builders have founded"
   visit    | "[NAME]"               | "go to that builder's moor, or to the common"
   found    | ""                     | "found a moor of your own, and go there"
   help     | ""                     | "show this list"
@@ -82,6 +84,7 @@ pub fn parse(line: [u8]) -> Command? fails Refusal {
     (:cap, [place]) => :build(parse_square(place), :set_cap(true))
     (:uncap, [place]) => :build(parse_square(place), :set_cap(false))
     (:remove, [place]) => :build(parse_square(place), :remove)
+    (:moors, []) => :moors
     (:visit, []) => :visit(:common)
     (:visit, [keeper]) => :visit(:kept_by(parse_name(keeper)))
     (:found, []) => :found

@@ -27,6 +27,11 @@ pub fn State.has_moor(self, venue: Venue) -> Bool {
   }
 }
 
+// The keeper of each founded moor, and how many things stand there.
+pub fn State.census(self) -> List<(Name, Int)> {
+  @estates.all().keys().map(keeper => (keeper, @estate_works.count_under(keeper)))
+}
+
 fn State.estate(self, keeper: Name) -> Estate {
   @estates.get(keeper) else panic("only a founded moor is visited, and none is freed")
 }

@@ -549,6 +549,7 @@ fn the_old_moor_is_the_common() {
   expect send("ann", "found") == not_joined
   for name in ["ann", "bob", "cy"] { come_back_with_old_key(name) }
   expect tune("ann") == ["1 D4 1:1", "17 D4 1:1"]
+  expect send("ann", "moors") == "No moors have been founded."
   expect send("ann", "visit ann") == "! Nobody of that name has a moor."
 }
 
@@ -790,7 +791,17 @@ fn Model.move_date(edit self, days: Int) {
 }
 
 fn Model.expect_same_moors(self) {
-  for keeper in @moors.keys() { @expect_same_moor(keeper) }
+  var census = List<(Int, Text)>()
+  for keeper, built in @moors {
+    @expect_same_moor(keeper)
+    if keeper is some(host) {
+      census.push((-built.works.size, "{host.name} {built.works.size}"))
+    }
+  }
+
+  listed = census.sorted().map(entry => entry.1).join("\n")
+  expect send("visitor", "moors")
+    == if census.is_empty() { "No moors have been founded." } else { listed }
 }
 
 // A visitor is shown the model's works, and hears them.

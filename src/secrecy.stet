@@ -7,6 +7,7 @@ pub type Question =
   | moor(Venue)
   | news_of(Venue)
   | has_moor(Venue)
+  | census
   | is_ruin(Venue, Work, Moment)
   | add_builder(Name, KeyHash, Moment)
   | is_key_of(Name, guess: KeyHash)
@@ -14,7 +15,13 @@ pub type Question =
   | build(Venue, builder: Name, Square, Order, Moment)
   | found(keeper: Name, Moment)
 
-type Answer = moor(Moor) | news(News) | truth(Bool) | changed(Moor, News) | refused(Refusal)
+type Answer =
+  | moor(Moor)
+  | news(News)
+  | census(List<(Name, Int)>)
+  | truth(Bool)
+  | changed(Moor, News)
+  | refused(Refusal)
 
 fn answer(state: State, question: Question) -> Answer fails nothing {
   var draft = copy state
@@ -22,6 +29,7 @@ fn answer(state: State, question: Question) -> Answer fails nothing {
     :moor(venue) => :moor(state.moor(venue))
     :news_of(venue) => :news(state.news_of(venue))
     :has_moor(venue) => :truth(state.has_moor(venue))
+    :census => :census(state.census())
     :is_ruin(venue, work, now) => :truth(state.is_ruin(venue, work, now))
     :is_key_of(name, guess) => :truth(state.is_key_of(name, guess))
     :add_builder(name, key_hash, now) => {

@@ -83,6 +83,7 @@ test "a keeper's name may begin with another's" {
   state.found("anna", start)
   state.build(:kept_by("anna"), "anna", at(1, 1), shutter, start)
   expect state.moor(anns) == Moor {} and state.news_of(anns).count == 0
+  expect state.census() == [("ann", 0), ("anna", 1)]
 }
 
 // ## The store's rules

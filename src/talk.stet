@@ -179,6 +179,7 @@ fn Session.run(edit self, request: Command) -> Text {
       "Welcome back, {name}."
     }
     :build(place, order) => build(@venue, @joined_name(), place, order)
+    :moors => view.moors(database.state().census())
     :visit(venue) => @visit(venue)
     :found => {
       keeper = @joined_name()

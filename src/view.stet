@@ -1,9 +1,11 @@
-// Draws the moor, and lists what stands in a lane.
+// Draws a moor, lists what stands in a lane, and lists the founded moors.
 import ./moor { Moor, Work }
+import ./name { Name }
 import ./pipe { Knots }
 import ./square { Lane, Square }
 import ./wording
 
+const max_listed = 20
 const ruler = "step    1       5       9       13      17      21      25      29"
 const legend = """
   O open pipe, C capped pipe (o and c never sound), # shutter
@@ -26,6 +28,15 @@ pub fn lane_details(moor: Moor, lane: Lane, is_ruin: fn(Work) -> Bool) -> Text {
     if is_ruin(work) { lines.push("      a ruin, which anyone may remove") }
   }
 
+  lines.join("\n")
+}
+
+// Lists the fullest moors, given each keeper and how many things stand on their moor.
+pub fn moors(census: [(Name, Int)]) -> Text {
+  if census.is_empty() { return "No moors have been founded." }
+  ranked = census.sorted_by(((keeper, things)) => (-things, keeper[..]))
+  var lines = ranked.first_items(max_listed).map(((keeper, things)) => "{keeper} {things}")
+  if ranked.size > max_listed { lines.push("and {ranked.size - max_listed} more") }
   lines.join("\n")
 }
 

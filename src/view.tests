@@ -73,3 +73,16 @@ test "the map and a lane's list agree with the score about each pipe" (seed: u64
       == if songs.has(place) { letter } else { letter.lower_ascii() }
   }
 }
+
+test "the fullest moors come first, with ties in alphabetical order" {
+  expect moors([("cy", 9), ("dee", 0), ("bob", 10), ("anna", 9), ("ann", 9)])
+    == "bob 10\nann 9\nanna 9\ncy 9\ndee 0"
+}
+
+test "twenty moors are listed, and the rest are counted" {
+  founded = each(1, 19, 20, 21, 25, 1_000)
+  census = List<(Name, Int)>.filled_by(founded, i => ("name-{i}", i))
+  var expected = List.filled_by(min(founded, 20), i => "name-{founded - 1 - i} {founded - 1 - i}")
+  if founded > 20 { expected.push("and {founded - 20} more") }
+  expect moors(census) == expected.join("\n")
+}

@@ -157,6 +157,7 @@ floods = {
     "quit": "quit",
     "join": come_back,
     "found": "found",
+    "moors": "moors",
     "visit": "listen\nvisit builder-1\nvisit",
     "cap": "cap 1:1\nuncap 1:1",
     "uncap": "uncap 1:1\ncap 1:1",
