@@ -6,8 +6,9 @@ import ./note
 import ./pipe { Length, Pipe }
 import ./refusal { Refusal }
 import ./square { Lane, Square }
+import ./state { Decree }
 import ./venue { Venue }
-import ./weather { Beat }
+import ./weather { Beat, Pattern }
 
 pub type Command =
   | help
@@ -23,6 +24,7 @@ pub type Command =
   | moors
   | visit(Venue)
   | found
+  | decree(Decree)
 
 table Verb | arguments: Str = ""    | purpose: Str {
   look     | "[LANE]"               | "draw the moor, or list what stands in a lane"
@@ -40,6 +42,7 @@ table Verb | arguments: Str = ""    | purpose: Str {
   moors    | ""                     | "list the moors that builders have founded"
   visit    | "[NAME]"               | "go to that builder's moor, or to the common"
   found    | ""                     | "found a moor of your own, and go there"
+  gusts    | "LANE PATTERN"         | "set a lane's wind on your moor: gusts 1 b...p.s.G"
   help     | ""                     | "show this list"
   quit     | ""                     | "leave"
 }
@@ -88,6 +91,7 @@ pub fn parse(line: [u8]) -> Command? fails Refusal {
     (:visit, []) => :visit(:common)
     (:visit, [keeper]) => :visit(:kept_by(parse_name(keeper)))
     (:found, []) => :found
+    (:gusts, [lane, pattern]) => :decree(:gusts(parse_lane(lane), parse_pattern(pattern)))
     else => fail Refusal { reason: "Type it as: {verb.usage()}" }
   }
 }
@@ -104,6 +108,12 @@ fn parse_lane(word: Str) -> Lane {
 fn parse_beat(word: Str) -> Beat {
   if word.parse_digits(10) is some(number) and Beat.of(number) is some(beat) { return beat }
   fail Refusal { reason: "A beat is a number from 1 to {weather.beats}." }
+}
+
+fn parse_pattern(word: Str) -> Pattern {
+  weather.parse_pattern(word) else fail Refusal {
+    reason: "A pattern is 1 to {weather.beats} of p, b, s and G, with a dot for each lull.",
+  }
 }
 
 fn parse_square(word: Str) -> Square {

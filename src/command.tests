@@ -23,6 +23,14 @@ test "any order that's typed is read as that order, for that square" (place: Squ
   expect parse(typed(place, order)) == :build(place, order)
 }
 
+test "a pattern starts at beat 1, in either case, and the rest is lulls" {
+  var pattern: Pattern = [none; 32]
+  pattern[1] = :gale
+  pattern[2] = :puff
+  expect parse(each("gusts 8 .Gp", "GUSTS 8 .gP", "gusts 8 .Gp............................."))
+    == :decree(:gusts(8, pattern))
+}
+
 test "the ends of each range are accepted" {
   line = each("pipe 1:1 100mm", "pipe 8:32 4000mm", "shutter 1:1 0", "shutter 1:1 100%")
   expect parse(line) is some(:build(_, _))
@@ -45,6 +53,12 @@ test "a wrong argument is refused" {
     "look 9",
     "why 1:1 0",
     "why 1:1 33",
+    "gusts 9 b",
+    "gusts 1",
+    "gusts 1 bx",
+    "gusts 1 b b",
+    "gusts 1 b................................",
+    "visit a_b",
     "join a_b",
     "join abcdefghijklmnopq",
   )

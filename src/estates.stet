@@ -20,6 +20,26 @@ pub fn State.found(edit self, keeper: Name, now: Moment) {
   @mark_active(keeper, now)
 }
 
+// What only a keeper may do.
+pub type Decree = gusts(Lane, Pattern)
+
+pub fn State.decree(edit self, venue: Venue, keeper: Name, decree: Decree, now: Moment) {
+  if venue != :kept_by(keeper) {
+    fail Refusal { reason: "Only a keeper may do that, on their own moor." }
+  }
+
+  var estate = @estate(keeper)
+  match decree {
+    :gusts(lane, pattern) => {
+      if estate.weather.patterns[lane - 1] != pattern { @announce(venue, :gusts(lane, pattern)) }
+      estate.weather.patterns[lane - 1] = pattern
+    }
+  }
+
+  @estates.put(keeper, estate)
+  @mark_active(keeper, now)
+}
+
 pub fn State.has_moor(self, venue: Venue) -> Bool {
   match venue {
     :common => true

@@ -14,6 +14,7 @@ import ./pipe { Pipe }
 import ./score { labels_in, modeled_labels }
 import ./square { Lane, Square }
 import ./view
+import ./weather
 import ./why
 
 with scenarios
@@ -545,11 +546,14 @@ fn come_back_with_old_key(name: Str) {
   expect send(name, "join {name} {old_keys[name]}") == "Welcome back, {name}."
 }
 
+const keepers_only = "! Only a keeper may do that, on their own moor."
+
 fn the_old_moor_is_the_common() {
   expect send("ann", "found") == not_joined
   for name in ["ann", "bob", "cy"] { come_back_with_old_key(name) }
   expect tune("ann") == ["1 D4 1:1", "17 D4 1:1"]
   expect send("ann", "moors") == "No moors have been founded."
+  expect send("ann", "gusts 1 b") == keepers_only
   expect send("ann", "visit ann") == "! Nobody of that name has a moor."
 }
 
@@ -562,6 +566,69 @@ fn ann_founds_a_moor() {
   expect tune("bob") == ["1 D4 1:1", "17 D4 1:1"]
 }
 
+fn ann_sets_the_wind() {
+  commons_weather = send("bob", "weather")
+  expect send("ann", "gusts 1 B...P...s") == """
+    Lane 1 now has b...p...s.......................
+    Downwind, ann's open pipe at 1:3 now sings C4 on beats 3 7, and C5 on beat 11.
+    """
+  expect send("ann", "weather")
+    == commons_weather.replace("1  b...............b", "1  b...p...s........")
+  expect send("ann", "why 1:3 11").contains("A squall of 40 knots enters on beat 9,")
+  for line in ["gusts 9 b", "gusts 1 bx", "gusts 1 {"b".repeat(33)}"] {
+    expect is_refused("ann", line)
+  }
+
+  expect send("ann", "gusts 1 .").ends_with(" at 1:3 now never sounds.")
+  for line in ["why 1:3", "why 1:3 3"] {
+    expect send("ann", line).contains("No gust blows down lane 1.")
+  }
+
+  expect send("bob", "weather") == commons_weather
+}
+
+// The lane, the first step and the notes of each phrase.
+const phrases: List<(Int, Int, Text)> = [
+  (1, 1, "C4 C4 G4 G4 A4 A4 G4"),
+  (2, 9, "F4 F4 E4 E4 D4 D4 C4"),
+  (3, 17, "G4 G4 F4 F4 E4 E4 D4"),
+  (4, 25, "G4 G4 F4 F4 E4 E4 D4"),
+]
+
+// Returns the tune.
+fn ann_builds_a_tune() -> List<Text> {
+  var written = List<Text>()
+  for (lane, first, notes) in phrases {
+    _ = send("ann", "gusts {lane} b")
+    for index, name in notes.words().list() {
+      _ = send("ann", "pipe {lane}:{first + index} {name}")
+      written.push("{first + index} {name} {lane}:{first + index}")
+    }
+  }
+
+  expect written.size == 28 and tune("ann") == written
+  expect send("ann", "moors") == "ann 28"
+  for step in 1..=5 { expect not is_refused("ann", "shutter 8:{step} 100") }
+  expect send("ann", "moors") == "ann 33"
+  written
+}
+
+fn a_stranger_comes_to_listen() {
+  _ = send("stranger", "listen")
+  _ = send("ann", "gusts 5 p")
+  loop {
+    heard = hear("stranger", 1)
+    expect heard.size == 1 and not heard[0].starts_with("*")
+    if beat_of(heard[0]) == 4 { break }
+  }
+
+  expect send("stranger", "visit ann").starts_with("You're on ann's moor.")
+  next = hear("stranger", 1)
+  expect next.size == 1 and beat_of(next[0]) == 5 and labels_in(next[0]) == ["A4 1:5"]
+  _ = send("ann", "gusts 5 .")
+  expect hear("stranger", 2)[0] == "* Lane 5 now has {".".repeat(32)}"
+}
+
 test "a server that had one moor gains another" {
   files: List<(Str, [u8])> = [("data/state.1", old_journal)]
   scenarios.run(main, settings: ["--listen", "127.0.0.1:8090"], files: files, () => {
@@ -570,6 +637,9 @@ test "a server that had one moor gains another" {
     )
     the_old_moor_is_the_common()
     ann_founds_a_moor()
+    ann_sets_the_wind()
+    _ = ann_builds_a_tune()
+    a_stranger_comes_to_listen()
   })
 }
 
@@ -644,12 +714,19 @@ test "a listener who moves keeps the beat, and gets only the new moor's score an
 type Player = ann | bob | cy  // Each is both a name, and a connection that may ask for any name.
 type Site = head | tail | beside
 
+table Wind | symbols: Str {
+  calm     | "."
+  sparse   | "..b.............s"
+  stormy   | "GsbpGGGGsbp.GGGGGGGGpppp....GGGb"
+}
+
 type Action =
   | ask_for(Player, name: Player)
   | show_key(Player, name: Player, key_of: Player)
   | give(Player, Site, Order)
   | found(Player)
   | visit(Player, keeper: Player?)
+  | set_gusts(Player, Wind)
   | hang_up(Player)
   | pass_four_days
   | set_date_back
@@ -717,10 +794,18 @@ fn Model.obey(edit self, player: Player, place: Square, order: Order) -> Bool {
   true
 }
 
+// Returns the player's name if they're on the moor that they keep.
+fn Model.keeper_at_home(self, player: Player) -> Player? {
+  name = try @joined_as.get(player)
+  if @visiting.get(player) == name { name } else { none }
+}
+
 fn hang_up(connection: Str) {
   _ = write_bytes(connection, "", 10ms)  // A scene can only close a connection that it has opened.
   scenarios.close(connection)
 }
+
+fn expect_refusal(reply: Str) { expect reply.starts_with("! ") }
 
 // Takes the action on both the server and the model, and compares their answers.
 fn Model.play(edit self, action: Action) {
@@ -757,7 +842,7 @@ fn Model.play(edit self, action: Action) {
         @note_activity(name)
         expect reply == @arrival(name)
       } else {
-        expect reply.starts_with("! ")
+        expect_refusal(reply)
       }
     }
     :visit(player, keeper) => {
@@ -766,8 +851,19 @@ fn Model.play(edit self, action: Action) {
         expect reply == @arrival(keeper)
         if keeper is some(host) { @visiting[player] = host } else { @visiting.swap_remove(player) }
       } else {
-        expect reply.starts_with("! ")
+        expect_refusal(reply)
       }
+    }
+    :set_gusts(player, wind) => {
+      reply = send(player.name, "gusts 3 {wind.symbols}")
+      keeper = @keeper_at_home(player) else return expect_refusal(reply)
+      symbols = wind.symbols.pad_end(32, '.')
+      expect reply.lines()[0] == "Lane 3 now has {symbols}"
+      for index, edit gust in @moors[keeper].weather.patterns[2] {
+        gust = weather.Gust.all.first_where(each => each.symbol[0] == symbols[index])
+      }
+
+      @note_activity(keeper)
     }
     :hang_up(player) => {
       hang_up(player.name)
@@ -810,6 +906,7 @@ fn Model.expect_same_moor(self, keeper: Player?) {
   modeled = @moors[keeper]
   works = Map.of(modeled.works.keys().sorted(), place => (place, copy modeled.works[place]))
   built = Moor { works, weather: modeled.weather }
+  expect send("visitor", "weather") == built.weather.chart()
   lanes: List<Lane> = [3, 4]
   for lane in lanes {
     expect send("visitor", "look {lane}")

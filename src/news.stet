@@ -1,15 +1,34 @@
-// Tells builders and listeners what has changed on the moor.
+// Tells builders and listeners what has changed on a moor.
+import server/store
 import ./moor { Moor, Work }
 import ./name { Name }
-import ./square { Square }
+import ./square { Lane, Square }
+import ./weather { Pattern }
 import ./wording
 
 const max_kept = 8  // Listeners get no more than this on one beat, so it can't drown the score.
 
-pub data Change { builder: Name, place: Square, work: Work? }
+pub type Change =
+  | built(builder: Name, place: Square, work: Work?)
+  | gusts(lane: Lane, pattern: Pattern)
 
 // How many changes there have ever been, and the last few of them.
 pub data News { count: Size = 0, latest: List<Change> = [] }
+
+pub News is store.Row {
+  version = 2
+  fn upgrade(take old: NewsV1) -> News {
+    News {
+      count: old.count,
+      latest: old.latest.map(was => Change.built(was.builder, was.place, was.work)),
+    }
+  }
+}
+
+// The news as it was saved when only squares could change.
+data NewsV1 { count: Size = 0, latest: List<ChangeV1> = [] }
+data ChangeV1 { builder: Name, place: Square, work: Work? }
+pub NewsV1 is store.Row
 
 pub fn News.record(edit self, take change: Change) {
   @count += 1
@@ -25,9 +44,10 @@ pub fn News.since(self, known: Size) -> Text {
   untold = @count - known - told.size
   var text = if untold > 0 { "* {untold.with_noun("change", "changes")}, and then:\n" } else { "" }
   for change in told {
-    text.add(match change.work {
-      some(work) => "* {change.place.name()} now has {wording.description(work)}.\n"
-      none => "* {change.builder} cleared {change.place.name()}.\n"
+    text.add(match change {
+      :built(_, place, some(work)) => "* {place.name()} now has {wording.description(work)}.\n"
+      :built(builder, place, none) => "* {builder} cleared {place.name()}.\n"
+      :gusts(lane, pattern) => "* {new_gusts(lane, pattern)}\n"
     })
   }
 
@@ -42,8 +62,23 @@ pub fn report(before: Moor, after: Moor, place: Square) -> Text {
   }
 
   if after.pipe_at(place) is not none { text.add("\nIt {wording.song(after.song(place))}.") }
+  text + changed_songs(before, after, place.lane, past: place.step)
+}
+
+// The same, for a keeper who set a lane's gusts.
+pub fn report_gusts(before: Moor, after: Moor, lane: Lane) -> Text {
+  new_gusts(lane, after.weather.patterns[lane - 1]) + changed_songs(before, after, lane, past: 0)
+}
+
+fn new_gusts(lane: Lane, pattern: Pattern) -> Text {
+  "Lane {lane} now has {weather.symbols(pattern)}"
+}
+
+// Begins a new line for each pipe beyond the step `past` whose song has changed.
+fn changed_songs(before: Moor, after: Moor, lane: Lane, past: Int) -> Text {
+  var text = ""
   for other, work in after.works {
-    if other.lane != place.lane or other.step <= place.step { continue }
+    if other.lane != lane or other.step <= past { continue }
     song = after.song(other)
     if song != before.song(other) {
       text.add("\nDownwind, {wording.title(work)} at {other.name()} now {wording.song(song)}.")
@@ -55,9 +90,7 @@ pub fn report(before: Moor, after: Moor, place: Square) -> Text {
 
 test "a flood of changes is cut down to the last eight" {
   var news = News {}
-  for step in 1..=11 {
-    news.record(Change { builder: "ann", place: Square { lane: 1, step }, work: none })
-  }
+  for step in 1..=11 { news.record(:built("ann", Square { lane: 1, step }, none)) }
 
   expect news.since(11) == ""
   expect news.since(9) == "* ann cleared 1:10.\n* ann cleared 1:11.\n"

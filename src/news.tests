@@ -22,3 +22,22 @@ test "a builder is told the new song of every pipe that the score has changed fo
     if told is some(line) { expect song_in(line) == new_songs.get(other) }
   }
 }
+
+test "a keeper is told the new song of every pipe that new gusts have changed, and no other" (
+  seed: u64,
+  lane: Lane,
+  pattern: Pattern,
+) {
+  before = scattered_moor(seed)
+  var after = copy before
+  after.weather.patterns[lane - 1] = pattern
+
+  (old_songs, new_songs) = (modeled_songs(before), modeled_songs(after))
+  changed = after.works.keys().filter(place => old_songs.get(place) != new_songs.get(place))
+  lines = report_gusts(before, after, lane).lines()
+  expect lines.size == 1 + changed.size
+  for index, place in changed {
+    expect lines[1 + index].contains(" at {place.name()} now ")
+    expect song_in(lines[1 + index]) == new_songs.get(place)
+  }
+}

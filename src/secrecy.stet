@@ -14,6 +14,7 @@ pub type Question =
   | mark_active(Name, Moment)
   | build(Venue, builder: Name, Square, Order, Moment)
   | found(keeper: Name, Moment)
+  | decree(Venue, keeper: Name, Decree, Moment)
 
 type Answer =
   | moor(Moor)
@@ -48,6 +49,10 @@ fn answer(state: State, question: Question) -> Answer fails nothing {
     :found(keeper, now) => {
       draft.found(keeper, now) catch refusal { return :refused(refusal) }
       changed(draft, :kept_by(keeper))
+    }
+    :decree(venue, keeper, decree, now) => {
+      draft.decree(venue, keeper, decree, now) catch refusal { return :refused(refusal) }
+      changed(draft, venue)
     }
   }
 }

@@ -9,9 +9,9 @@ import ./moor { Moor, Work }
 import ./name { Name }
 import ./news { Change, News }
 import ./refusal { Refusal }
-import ./square { Square }
+import ./square { Lane, Square }
 import ./venue { Venue }
-import ./weather { Weather }
+import ./weather { Pattern, Weather }
 
 const max_builders = 100_000
 const max_works_each = 32  // On one moor, for anyone but its keeper.
@@ -258,7 +258,7 @@ pub fn State.build(
   }
 
   @set_work(venue, place, work)
-  @announce(venue, Change { builder, place, work })
+  @announce(venue, :built(builder, place, work))
 }
 
 // Who may build, and what's a ruin, as README.md has them. These don't call `may_build` or

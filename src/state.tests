@@ -86,6 +86,13 @@ test "a keeper's name may begin with another's" {
   expect state.census() == [("ann", 0), ("anna", 1)]
 }
 
+test "gusts that change nothing aren't news" {
+  var state = with_anns_moor()
+  state.decree(anns, "ann", :gusts(1, weather.common.patterns[0]), start)
+  for _ in 0..2 { state.decree(anns, "ann", :gusts(1, [:gale; 32]), start) }
+  expect state.news_of(anns).count == 1 and state.news_of(:common).count == 0
+}
+
 // ## The store's rules
 
 // Returns the rule that's broken if `change` is made at `now`, after ann has built at 1:1.

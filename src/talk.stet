@@ -14,7 +14,7 @@ import ./news
 import ./refusal { Refusal }
 import ./score
 import ./square { Square }
-import ./state { database }
+import ./state { database, Decree }
 import ./venue { Venue }
 import ./view
 import ./why
@@ -45,6 +45,7 @@ pub fn handle_connection(edit connection: listener.Connection, beat: Metronome) 
   // **Identity.** A connection only builds under a name that it was given, or showed the key to.
   claim before state.State.build(_, _, builder, _, _, _) { has_joined_as(builder) }
   claim before state.State.found(_, keeper, _) { has_joined_as(keeper) }
+  claim before state.State.decree(_, _, keeper, _, _) { has_joined_as(keeper) }
 
   // Nothing is saved while an earlier reply, which may hold a key, has yet to go out.
   claim before saved_state.Database.change { has_sent_every_reply() }
@@ -127,6 +128,12 @@ fn Session.run(edit self, request: Command) -> Text {
 
   claim if succeeds and request is :build(_, _) { state.State.build returned _ }
 
+  // The same goes for a keeper's decree, and for founding.
+  claim before state.State.decree(_, venue, keeper, given, _) {
+    request == :decree(given) and keeper == old @builder and venue == old @venue
+  }
+
+  claim if succeeds and request is :decree(_) { state.State.decree returned _ }
   claim before state.State.found(_, keeper, _) { request is :found and keeper == old @builder }
   claim if succeeds and request is :found { state.State.found returned _ }
 
@@ -186,6 +193,7 @@ fn Session.run(edit self, request: Command) -> Text {
       state.change((draft, now) => draft.found(keeper, now))
       @visit(:kept_by(keeper))
     }
+    :decree(given) => decree(@venue, @joined_name(), given)
   }
 }
 
@@ -212,6 +220,18 @@ fn build(venue: Venue, builder: Name, place: Square, order: Order) -> Text {
   })
 
   news.report(before, after, place)
+}
+
+fn decree(venue: Venue, keeper: Name, given: Decree) -> Text {
+  (before, after) = state.change((draft, now) => {
+    untouched = draft.moor(venue)
+    draft.decree(venue, keeper, given, now)
+    (untouched, draft.moor(venue))
+  })
+
+  match given {
+    :gusts(lane, _) => news.report_gusts(before, after, lane)
+  }
 }
 
 fn Session.end(edit self, last_words: Str) -> Text {
