@@ -43,6 +43,8 @@ table Verb | arguments: Str = ""    | purpose: Str {
   visit    | "[NAME]"               | "go to that builder's moor, or to the common"
   found    | ""                     | "found a moor of your own, and go there"
   gusts    | "LANE PATTERN"         | "set a lane's wind on your moor: gusts 1 b...p.s.G"
+  invite   | "NAME"                 | "let someone build on your moor"
+  dismiss  | "NAME"                 | "stop them, and make ruins of what they built"
   help     | ""                     | "show this list"
   quit     | ""                     | "leave"
 }
@@ -92,6 +94,8 @@ pub fn parse(line: [u8]) -> Command? fails Refusal {
     (:visit, [keeper]) => :visit(:kept_by(parse_name(keeper)))
     (:found, []) => :found
     (:gusts, [lane, pattern]) => :decree(:gusts(parse_lane(lane), parse_pattern(pattern)))
+    (:invite, [name]) => :decree(:invite(parse_name(name)))
+    (:dismiss, [name]) => :decree(:dismiss(parse_name(name)))
     else => fail Refusal { reason: "Type it as: {verb.usage()}" }
   }
 }

@@ -13,6 +13,7 @@ import ./name { Name }
 import ./pipe { Pipe }
 import ./score { labels_in, modeled_labels }
 import ./square { Lane, Square }
+import ./venue { Venue }
 import ./view
 import ./weather
 import ./why
@@ -613,6 +614,37 @@ fn ann_builds_a_tune() -> List<Text> {
   written
 }
 
+const guests_only = "! Only this moor's keeper and guests may change it."
+
+fn bob_is_a_guest(whole_tune: [Text]) {
+  expect send("bob", "visit ann") == "You're on ann's moor."
+  expect tune("bob") == whole_tune
+  expect send("bob", "shutter 2:1 0") == guests_only
+  for name in ["cy", "bob"] { expect send("ann", "invite {name}") == "{name} is a guest." }
+  for name in ["nobody", "ann", "bob"] { expect is_refused("ann", "invite {name}") }
+  expect send("bob", "visit ann") == "You're on ann's moor. Guests: bob, cy."
+  expect not is_refused("bob", "shutter 2:1 0")
+  expect tune("bob") == whole_tune[..7] + whole_tune[14..]
+  expect send("bob", "remove 1:1") == is_anns
+  for line in ["gusts 1 G", "dismiss cy"] { expect send("bob", line) == keepers_only }
+  expect send("ann", "remove 2:1") == "! That's bob's, so you can't change it."
+}
+
+fn bob_is_dismissed(whole_tune: [Text]) {
+  expect send("ann", "dismiss bob") == "bob is no longer a guest."
+  for name in ["nobody", "ann", "bob"] { expect is_refused("ann", "dismiss {name}") }
+  for line in ["remove 2:1", "pipe 5:1 C4"] { expect send("bob", line) == guests_only }
+  expect send("bob", "look 2")
+    .contains("bob's shutter, 0% open\n      a ruin, which the keeper or a guest may remove\n")
+  expect tune("bob") == whole_tune[..7] + whole_tune[14..]
+  _ = send("ann", "invite bob")
+  expect not send("bob", "look 2").contains("ruin")
+  _ = send("ann", "dismiss bob")
+  _ = send("cy", "visit ann")
+  expect first_line("cy", "remove 2:1") == "2:1 is now bare."
+  expect tune("cy") == whole_tune
+}
+
 fn a_stranger_comes_to_listen() {
   _ = send("stranger", "listen")
   _ = send("ann", "gusts 5 p")
@@ -622,11 +654,24 @@ fn a_stranger_comes_to_listen() {
     if beat_of(heard[0]) == 4 { break }
   }
 
-  expect send("stranger", "visit ann").starts_with("You're on ann's moor.")
+  expect send("stranger", "visit ann") == "You're on ann's moor. Guests: cy."
   next = hear("stranger", 1)
   expect next.size == 1 and beat_of(next[0]) == 5 and labels_in(next[0]) == ["A4 1:5"]
   _ = send("ann", "gusts 5 .")
   expect hear("stranger", 2)[0] == "* Lane 5 now has {".".repeat(32)}"
+}
+
+fn eight_days_pass() {
+  (played, wind) = (send("ann", "score"), send("ann", "weather"))
+  scenarios.kill()
+  scenarios.move_clock(scenarios.day * 8)
+  start([])
+  hang_up("cy")
+  come_back_with_old_key("cy")
+  expect send("cy", "remove 1:1") == "1:1 is now bare."
+  expect send("cy", "visit ann") == "You're on ann's moor. Guests: cy."
+  expect send("cy", "score") == played and send("cy", "weather") == wind
+  expect send("cy", "remove 1:1") == is_anns
 }
 
 test "a server that had one moor gains another" {
@@ -638,8 +683,11 @@ test "a server that had one moor gains another" {
     the_old_moor_is_the_common()
     ann_founds_a_moor()
     ann_sets_the_wind()
-    _ = ann_builds_a_tune()
+    whole_tune = ann_builds_a_tune()
+    bob_is_a_guest(whole_tune)
+    bob_is_dismissed(whole_tune)
     a_stranger_comes_to_listen()
+    eight_days_pass()
   })
 }
 
@@ -709,6 +757,78 @@ test "a listener who moves keeps the beat, and gets only the new moor's score an
   })
 }
 
+// Ann keeps a moor with a pipe at 3:5, where bob is a guest. Both are there.
+fn ann_hosts_bob() -> Text {
+  come_back = found("ann")
+  _ = join("bob")
+  for line in ["pipe 3:5 A3", "invite bob"] { expect not is_refused("ann", line) }
+  _ = send("bob", "visit ann")
+  come_back
+}
+
+test "a connection that takes a second name stays where it is, without the first one's rights" {
+  with_server(() => {
+    _ = ann_hosts_bob()
+    expect send("ann", "join cy").starts_with("Welcome, cy.")
+    expect send("ann", "remove 3:5") == guests_only
+    for line in ["gusts 1 G", "invite cy", "dismiss bob"] {
+      expect send("ann", line) == keepers_only
+    }
+  })
+}
+
+test "a guest who builds while being dismissed is refused, or leaves a ruin" {
+  with_server(() => {
+    _ = ann_hosts_bob()
+    lines: List<(Text, Text)> = [("bob", "shutter 3:1 0"), ("ann", "dismiss bob")]
+    replies = simulate(only: [], () => tasks.map(lines, ((name, line)) => send(name, line)))
+    expect replies[1] == "bob is no longer a guest."
+    expect send("ann", "look 3").contains("a ruin") == (replies[0] != guests_only)
+    expect send("bob", "shutter 3:1 0") == guests_only
+  })
+}
+
+test "invitations that are sent at once don't make a 17th guest" {
+  with_server(() => {
+    come_back = ann_hosts_bob()
+    for i in 0..17 { _ = send("other", "join guest-{i}") }
+    for i in 3..17 { _ = send("ann", "invite guest-{i}") }
+    for i in 0..3 {
+      for line in [come_back, "visit ann"] { _ = send("ann-{i}", line) }
+    }
+
+    replies = simulate(only: [], () => tasks.map_index(3, i => send("ann-{i}", "invite guest-{i}")))
+    expect replies.count(reply => reply.ends_with(" is a guest.")) == 1
+    expect send("ann", "visit ann").count(",") == 15
+  })
+}
+
+// This runs many times, with a crash, a power loss or a bad disk at each write and sync in turn.
+test "whatever fails, a confirmed change to a founded moor is kept, and a refused one isn't" {
+  (name, line, query, sign) = each(
+    ("cy", "found", "moors", "cy 0"),
+    ("ann", "gusts 1 GG", "weather", "lane 1  GG."),
+    ("ann", "invite cy", "visit ann", "Guests: bob, cy."),
+    ("ann", "dismiss bob", "look 3", "a ruin"),
+    ("bob", "pipe 3:9 C4", "look 3", "bob's open pipe"),
+  )
+  with_server(() => {
+    _ = ann_hosts_bob()
+    _ = join("cy")
+    _ = send("bob", "shutter 3:1 50")
+    reply = simulate(() => send(name, line))
+
+    expect send("later", "visit ann").starts_with("You're on ann's moor.")
+    expect send("later", "look 3").contains("3:5   ann's open pipe")
+    is_kept = send("later", query).contains(sign)
+    if reply.contains("nothing has changed") {
+      expect not is_kept
+    } else if not reply.is_empty() and not reply.starts_with("! ") {
+      expect is_kept
+    }
+  })
+}
+
 // ## Against a plain model
 
 type Player = ann | bob | cy  // Each is both a name, and a connection that may ask for any name.
@@ -727,6 +847,8 @@ type Action =
   | found(Player)
   | visit(Player, keeper: Player?)
   | set_gusts(Player, Wind)
+  | invite(Player, guest: Player)
+  | dismiss(Player, guest: Player)
   | hang_up(Player)
   | pass_four_days
   | set_date_back
@@ -747,6 +869,7 @@ type Model {
   joined_as: Map<Player, Player> = Map(),
   visiting: Map<Player, Player> = Map(),  // A connection that isn't listed is on the common.
   moors: Map<Player?, Moor> = Map.of_pairs([(none, Moor {})]),  // By keeper.
+  guests: Set<(Player, Text)> = Set(),  // Each with their host.
   today: Int = 0,
 }
 
@@ -755,16 +878,20 @@ fn Model.note_activity(edit self, name: Player) {
 }
 
 fn Model.is_welcome(self, keeper: Player?, name: Str) -> Bool {
-  keeper is none or keeper?.name == name
+  host = keeper else return true
+  host.name == name or @guests.has((host, name))
 }
 
 fn Model.is_ruin(self, keeper: Player?, work: Work) -> Bool {
+  if not @is_welcome(keeper, work.builder) { return true }
   keeper?.name != work.builder and @today - @last_active[work.builder] >= 7
 }
 
 fn Model.arrival(self, keeper: Player?) -> Text {
   host = keeper else return "You're on the common."
-  "You're on {host.name}'s moor."
+  guests = Player.all.filter(guest => @guests.has((host, guest.name))).map(guest => guest.name)
+  if guests.is_empty() { return "You're on {host.name}'s moor." }
+  "You're on {host.name}'s moor. Guests: {guests.join(", ")}."
 }
 
 fn visit_line(keeper: Player?) -> Text { "visit {keeper?.name else ""}" }
@@ -865,6 +992,22 @@ fn Model.play(edit self, action: Action) {
 
       @note_activity(keeper)
     }
+    :invite(player, guest) => {
+      reply = send(player.name, "invite {guest.name}")
+      keeper = @keeper_at_home(player) else return expect_refusal(reply)
+      if not @keys.has(guest) or @is_welcome(keeper, guest.name) { return expect_refusal(reply) }
+      expect reply == "{guest.name} is a guest."
+      @guests.add((keeper, guest.name))
+      @note_activity(keeper)
+    }
+    :dismiss(player, guest) => {
+      reply = send(player.name, "dismiss {guest.name}")
+      keeper = @keeper_at_home(player) else return expect_refusal(reply)
+      if not @guests.has((keeper, guest.name)) { return expect_refusal(reply) }
+      expect reply == "{guest.name} is no longer a guest."
+      @guests.swap_remove((keeper, guest.name))
+      @note_activity(keeper)
+    }
     :hang_up(player) => {
       hang_up(player.name)
       @visiting.swap_remove(player)
@@ -907,10 +1050,11 @@ fn Model.expect_same_moor(self, keeper: Player?) {
   works = Map.of(modeled.works.keys().sorted(), place => (place, copy modeled.works[place]))
   built = Moor { works, weather: modeled.weather }
   expect send("visitor", "weather") == built.weather.chart()
+  venue: Venue = if keeper is some(host) { :kept_by(host.name) } else { :common }
   lanes: List<Lane> = [3, 4]
   for lane in lanes {
     expect send("visitor", "look {lane}")
-      == view.lane_details(built, lane, work => @is_ruin(keeper, work))
+      == view.lane_details(venue, built, lane, work => @is_ruin(keeper, work))
   }
 
   expect send("visitor", "score").lines()[3..].map(line => labels_in(line)) == modeled_labels(built)
@@ -944,11 +1088,13 @@ test "whatever three players do, the server agrees with a plain model" (actions:
   expect_server_to_follow_model(actions)
 }
 
-// Ann founds a moor and raises a pipe there, and bob comes to see.
+// Ann founds a moor and invites bob, and each of them builds there.
 const founding: List<Action> = [
   :found(:ann),
   :give(:ann, :tail, :raise(:tower(Pipe { length: 584 }))),
+  :invite(:ann, :bob),
   :visit(:bob, :ann),
+  :give(:bob, :head, :raise(:shutter(60))),
 ]
 
 test "whatever three players do on a founded moor, the server agrees with the model" (
@@ -974,4 +1120,25 @@ test "only an accepted join or change keeps works from ruin, and a power cut doe
     :show_key(:bob, :bob, :bob),
     :give(:bob, :tail, :remove),
   ])
+}
+
+test "a keeper's week on the common is renewed by an accepted decree, and not by a refused one" {
+  attempt: Action = each(
+    :set_gusts(:ann, :calm),
+    :invite(:ann, :cy),
+    :dismiss(:ann, :bob),
+    :invite(:ann, :bob),
+    :dismiss(:ann, :cy),
+    :found(:ann),
+  )
+  later: List<Action> = [
+    :ask_for(:cy, :cy),
+    :pass_four_days,
+    attempt,
+    :cut_power,
+    :pass_four_days,
+    :show_key(:cy, :cy, :cy),
+    :give(:cy, :tail, :remove),
+  ]
+  expect_server_to_follow_model(founding + later)
 }

@@ -7,6 +7,7 @@ pub type Question =
   | moor(Venue)
   | news_of(Venue)
   | has_moor(Venue)
+  | guests_of(Name)
   | census
   | is_ruin(Venue, Work, Moment)
   | add_builder(Name, KeyHash, Moment)
@@ -20,6 +21,7 @@ type Answer =
   | moor(Moor)
   | news(News)
   | census(List<(Name, Int)>)
+  | names(List<Name>)
   | truth(Bool)
   | changed(Moor, News)
   | refused(Refusal)
@@ -30,6 +32,7 @@ fn answer(state: State, question: Question) -> Answer fails nothing {
     :moor(venue) => :moor(state.moor(venue))
     :news_of(venue) => :news(state.news_of(venue))
     :has_moor(venue) => :truth(state.has_moor(venue))
+    :guests_of(keeper) => :names(state.guests_of(keeper))
     :census => :census(state.census())
     :is_ruin(venue, work, now) => :truth(state.is_ruin(venue, work, now))
     :is_key_of(name, guess) => :truth(state.is_key_of(name, guess))

@@ -133,9 +133,11 @@ pub fn State.mark_active(edit self, name: Name, now: Moment) {
 }
 
 // A builder who stays away leaves ruins, which go on sounding until somebody removes them. Without
-// that, the moor would fill up for good. A keeper's own moor is theirs to fill.
+// that, the moor would fill up for good. A keeper's own moor is theirs to fill, and a guest who
+// is dismissed from it leaves ruins at once.
 pub fn State.is_ruin(self, venue: Venue, work: Work, now: Moment) -> Bool {
   if venue == :kept_by(work.builder) { return false }
+  if not @may_build(venue, work.builder) { return true }
   owner = @builders.get(work.builder) else panic("a builder is never removed")
   now - owner.last_active >= time_to_ruin
 }
@@ -264,13 +266,14 @@ pub fn State.build(
 // Who may build, and what's a ruin, as README.md has them. These don't call `may_build` or
 // `is_ruin`, so that a slip there can't change the claims too.
 spec fn State.is_welcome(self, venue: Venue, builder: Name) -> Bool {
-  venue is :common or venue == :kept_by(builder)
+  :kept_by(keeper) = venue else return true
+  builder == keeper or (@estates.get(keeper) is some(estate) and estate.guests.has(builder))
 }
 
 spec fn State.is_abandoned(self, venue: Venue, work: Work, now: Moment) -> Bool {
-  venue != :kept_by(work.builder)
-    and @builders.get(work.builder) is some(owner)
-    and now - owner.last_active >= 168h
+  if venue == :kept_by(work.builder) { return false }
+  not @is_welcome(venue, work.builder)
+    or (@builders.get(work.builder) is some(owner) and now - owner.last_active >= 168h)
 }
 
 fn State.count_works_of(self, venue: Venue, builder: Name) -> Int {

@@ -93,6 +93,52 @@ test "gusts that change nothing aren't news" {
   expect state.news_of(anns).count == 1 and state.news_of(:common).count == 0
 }
 
+test "a moor has room for 16 guests, who are listed in alphabetical order" {
+  var state = with_anns_moor()
+  guests = List<Name>.filled_by(16, i => "guest-{(i + 10)}")
+  for guest in guests.reversed() {
+    state.add_builder(guest, [0; 32], start)
+    state.decree(anns, "ann", :invite(guest), start)
+  }
+
+  expect state.decree(anns, "ann", :invite("bob"), start) fails Refusal { .. }
+  state.decree(anns, "ann", :dismiss(guests[15]), start)
+  state.decree(anns, "ann", :invite("bob"), start)
+  expect state.guests_of("ann")[0] == "bob" and state.guests_of("ann")[1..] == guests[..15]
+}
+
+test "a guest may have 32 things on each moor, even one who keeps a moor too" {
+  var state = with_anns_moor()
+  state.found("bob", start)
+  state.decree(anns, "ann", :invite("bob"), start)
+  state.build(:kept_by("bob"), "bob", at(1, 1), shutter, start)
+  for venue in [Venue.common, anns] {
+    for step in 1..=32 { state.build(venue, "bob", at(1, step), shutter, start) }
+    expect state.build(venue, "bob", at(2, 1), shutter, start) fails Refusal { .. }
+  }
+}
+
+test "a guest's things last a week from the guest's own activity, on whichever moor" {
+  var state = with_anns_moor()
+  state.decree(anns, "ann", :invite("bob"), start)
+  state.build(anns, "bob", at(1, 1), shutter, start)
+  state.build(:common, "bob", at(1, 1), shutter, start + 24h)
+  for decree in [Decree.dismiss("bob"), :invite("bob")] {
+    state.decree(anns, "ann", decree, start + 48h)
+  }
+
+  expect state.build(anns, "ann", at(1, 1), :remove, start + 192h - 1ms) fails Refusal { .. }
+  state.build(anns, "ann", at(1, 1), :remove, start + 192h)
+}
+
+test "dismissal makes no ruins on any other moor" {
+  var state = with_anns_moor()
+  state.decree(anns, "ann", :invite("bob"), start)
+  state.build(:common, "bob", at(1, 1), shutter, start)
+  state.decree(anns, "ann", :dismiss("bob"), start)
+  expect state.build(:common, "ann", at(1, 1), :remove, start) fails Refusal { .. }
+}
+
 // ## The store's rules
 
 // Returns the rule that's broken if `change` is made at `now`, after ann has built at 1:1.

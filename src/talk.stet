@@ -158,7 +158,7 @@ fn Session.run(edit self, request: Command) -> Text {
     :look(some(lane)) => {
       saved = database.state()
       now = Clock.now()
-      view.lane_details(saved.moor(@venue), lane, work => saved.is_ruin(@venue, work, now))
+      view.lane_details(@venue, saved.moor(@venue), lane, work => saved.is_ruin(@venue, work, now))
     }
     :weather => state.saved_moor(@venue).weather.chart()
     :score => score.whole_cycle(state.saved_moor(@venue))
@@ -206,10 +206,10 @@ fn Session.visit(edit self, venue: Venue) -> Text {
   if not saved.has_moor(venue) { fail Refusal { reason: "Nobody of that name has a moor." } }
   if venue != @venue and edit @listener is some(listening) { listening.move(saved.news_of(venue)) }
   @venue = venue
-  match venue {
-    :common => "You're on the common."
-    :kept_by(keeper) => "You're on {keeper}'s moor."
-  }
+  :kept_by(keeper) = venue else return "You're on the common."
+  guests = saved.guests_of(keeper)
+  listed = if guests.is_empty() { "" } else { " Guests: {guests.join(", ")}." }
+  "You're on {keeper}'s moor.{listed}"
 }
 
 fn build(venue: Venue, builder: Name, place: Square, order: Order) -> Text {
@@ -231,6 +231,8 @@ fn decree(venue: Venue, keeper: Name, given: Decree) -> Text {
 
   match given {
     :gusts(lane, _) => news.report_gusts(before, after, lane)
+    :invite(name) => "{name} is a guest."
+    :dismiss(name) => "{name} is no longer a guest."
   }
 }
 

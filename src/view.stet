@@ -3,6 +3,7 @@ import ./moor { Moor, Work }
 import ./name { Name }
 import ./pipe { Knots }
 import ./square { Lane, Square }
+import ./venue { Venue }
 import ./wording
 
 const max_listed = 20
@@ -19,13 +20,14 @@ pub fn map(moor: Moor) -> Text {
   lines.join("\n")
 }
 
-pub fn lane_details(moor: Moor, lane: Lane, is_ruin: fn(Work) -> Bool) -> Text {
+pub fn lane_details(venue: Venue, moor: Moor, lane: Lane, is_ruin: fn(Work) -> Bool) -> Text {
+  remover = if venue is :common { "anyone" } else { "the keeper or a guest" }
   var lines: List<Text> = [ruler, row(moor, lane)]
   for place, work in moor.works {
     if place.lane != lane { continue }
     lines.push("{place.name().pad_end(5)} {wording.description(work)}")
     if work.structure is :tower(_) { lines.push("      {wording.song(moor.song(place))}") }
-    if is_ruin(work) { lines.push("      a ruin, which anyone may remove") }
+    if is_ruin(work) { lines.push("      a ruin, which {remover} may remove") }
   }
 
   lines.join("\n")

@@ -36,7 +36,7 @@ test "the map shows the moor's own wind" {
 }
 
 test "a lane's details say what each pipe sings" {
-  expect lane_details(sample(), 2, _ => false).lines()[2..].join("\n") == """
+  expect lane_details(:common, sample(), 2, _ => false).lines()[2..].join("\n") == """
     2:3   ann's open pipe of 780 mm, lowest note A3 (219.9 Hz)
           sings A3 on beats 3 11 27, and A4 on beat 19
     2:5   ann's capped pipe of 4000 mm, lowest note F0 (21.4 Hz, 31 cents flat)
@@ -60,7 +60,7 @@ test "the map's symbols for wind mean what the legend says" {
 test "the map and a lane's list agree with the score about each pipe" (seed: u64, lane: Lane) {
   built = scattered_moor(seed)
   songs = modeled_songs(built)
-  lines = lane_details(built, lane, _ => false).lines()
+  lines = lane_details(:common, built, lane, _ => false).lines()
   for step in 1..=32 {
     place = at(lane, step)
     tower = built.pipe_at(place) else continue

@@ -160,6 +160,8 @@ floods = {
     "moors": "moors",
     "visit": "listen\nvisit builder-1\nvisit",
     "gusts": "visit builder-1\ngusts 1 G\ngusts 1 b",
+    "invite": "visit builder-1\ninvite builder-2\ndismiss builder-2",
+    "dismiss": "visit builder-1\ndismiss builder-2\ninvite builder-2",
     "cap": "cap 1:1\nuncap 1:1",
     "uncap": "uncap 1:1\ncap 1:1",
     "pipe": "pipe 1:1 4000mm\npipe 1:1 100mm",
