@@ -75,6 +75,26 @@ pub State is saved_state.Stored {
     )
     kept_spares_the_absent = tx.keeps_rule("an absent builder loses only ruins", spares_the_absent)
     proved require kept_spares_the_absent
+
+    keeper_decides = after.estates.all_changes(
+      before.estates,
+      (keeper, _, now) => now is not none and is_active(after, keeper, tx.now),
+    )
+    kept_keeper_decides = tx.keeps_rule(
+      "a moor is never freed, and only its keeper sets its wind and guests",
+      keeper_decides,
+    )
+    proved require kept_keeper_decides
+
+    estates_are_respected = after.estate_works.all_changes(
+      before.estate_works,
+      (key, was, now) => is_fair_on_estate(before, after, key.0, was, now, tx.now),
+    )
+    kept_estates_are_respected = tx.keeps_rule(
+      "only a keeper and guests build on a founded moor, and fairly",
+      estates_are_respected,
+    )
+    proved require kept_estates_are_respected
   }
 }
 
@@ -84,8 +104,34 @@ pub State is saved_state.Stored {
 fn is_fair_to_builder(before: State, after: State, was: Work?, now: Work?, time: Moment) -> Bool {
   name = was?.builder else return true
   if now is some(rebuilt) and rebuilt.builder != name { return false }
-  if after.builders.get(name) is some(owner) and owner.last_active >= time { return true }
+  if is_active(after, name, time) { return true }
   now is none and before.builders.get(name) is some(absent) and time - absent.last_active >= 168h
+}
+
+// The same on a founded moor, where it also doesn't call `may_build`.
+fn is_fair_on_estate(
+  before: State,
+  after: State,
+  keeper: Name,
+  was: Work?,
+  now: Work?,
+  time: Moment,
+) -> Bool {
+  guests = before.estates.get(keeper)?.guests else return false
+  if now is some(built) {
+    return (built.builder == keeper or guests.has(built.builder))
+      and is_active(after, built.builder, time)
+      and (was is none or was?.builder == built.builder)
+  }
+
+  owner = was?.builder else return true
+  if owner == keeper { return is_active(after, keeper, time) }
+  (is_active(after, keeper, time) or guests.any(guest => is_active(after, guest, time)))
+    and (not guests.has(owner) or is_fair_to_builder(before, after, was, now, time))
+}
+
+fn is_active(state: State, name: Name, time: Moment) -> Bool {
+  state.builders.get(name) is some(builder) and builder.last_active >= time
 }
 
 // Runs `apply` on a draft of the State and the time, and waits until its edits are on disk. If it's

@@ -141,10 +141,20 @@ test "dismissal makes no ruins on any other moor" {
 
 // ## The store's rules
 
-// Returns the rule that's broken if `change` is made at `now`, after ann has built at 1:1.
+// Returns the rule that's broken if `change` is made at `now`, after ann has built at 1:1 on the
+// common. On her own moor, she has built at 1:1, her guest bob at 1:2, and dee, who has since been
+// dismissed, at 1:3.
 fn broken_rule(now: Moment, change: fn(edit State)) -> Text? {
-  var before = with_builders()
+  var before = with_anns_moor()
   before.build(:common, "ann", at(1, 1), shutter, start)
+  before.add_builder("dee", [4; 32], start)
+  builders: List<Name> = ["ann", "bob", "dee"]
+  for index, builder in builders {
+    if builder != "ann" { before.decree(anns, "ann", :invite(builder), start) }
+    before.build(anns, builder, at(1, 1 + index), shutter, start)
+  }
+
+  before.decree(anns, "ann", :dismiss("dee"), start)
   var after = copy before, tx = saved_state.fake_tx("", now)
   change(edit after)
   saved_state.run_rules(before, after, edit tx)
@@ -202,4 +212,54 @@ test "the store lets a builder change their own work, but not give it away" {
   })
 
   expect broken == "an absent builder loses only ruins"
+}
+
+test "the store never frees a moor, and lets only its keeper change its wind or guests" {
+  rule = "a moor is never freed, and only its keeper sets its wind and guests"
+  now = start + 1_000h
+  actor: Name = each("ann", "bob")
+  edited = each(
+    Estate { weather: weather.common },
+    Estate { weather: Weather { patterns: [[none; 32]; 8] }, guests: Set.of(["bob"]) },
+  )
+  broken = broken_rule(now, state => {
+    state.mark_active(actor, now)
+    state.estates.put("ann", edited)
+  })
+
+  expect broken == if actor == "ann" { none } else { rule }
+  expect broken_rule(start, state => state.estates.remove("ann")) == rule
+}
+
+const estate_rule = "only a keeper and guests build on a founded moor, and fairly"
+
+test "the store lets a work on a founded moor be removed only by those whom the rules allow" {
+  (step, wait, allowed) = each(
+    (1, 1h, "ann"),
+    (1, 168h, "ann"),
+    (2, 168h - 1ms, "bob"),
+    (2, 168h, "ann bob"),
+    (3, 1h, "ann bob"),
+  )
+  actor: Name = each("ann", "bob", "dee")
+  broken = broken_rule(start + wait, state => {
+    state.mark_active(actor, start + wait)
+    state.estate_works.remove(("ann", at(1, step)))
+  })
+
+  expect broken == if allowed.contains(actor) { none } else { estate_rule }
+}
+
+test "the store lets only a keeper or a guest raise a work there, on a bare square or their own" {
+  now = start + 168h
+  actor: Name = each("ann", "bob", "dee")
+  builder: Name = each("ann", "bob", "dee")
+  step = each(1..=4)
+  broken = broken_rule(now, state => {
+    state.mark_active(actor, now)
+    state.estate_works.put(("ann", at(1, step)), Work { builder, structure: :shutter(0) })
+  })
+
+  is_allowed = actor == builder and (builder, step) is ("ann", 1 | 4) | ("bob", 2 | 4)
+  expect broken == if is_allowed { none } else { estate_rule }
 }
