@@ -1,0 +1,23 @@
+#!/usr/bin/env python3
+"""Plays the built server on the loudest moor there can be: a full one, with a gale on every beat."""
+from players import BEATS, LANES, STEPS, Player, Server, flood_with_each_command
+
+KEEPER = "longest-name-yet"
+
+with Server():
+    keeper = Player()
+    keeper.ask("join builder-2")
+    come_back = keeper.ask(f"join {KEEPER}")[1]
+    keeper.ask("found")
+    for lane in range(1, LANES + 1):
+        for step in range(STEPS, 0, -1):
+            keeper.ask(f"pipe {lane}:{step} {100 + step}mm capped")
+        assert keeper.ask(f"gusts {lane} {'G' * BEATS}")[0] == f"Lane {lane} now has {'G' * BEATS}"
+    assert keeper.ask("moors") == [f"{KEEPER} {LANES * STEPS}"]
+
+    # A gale has enough wind for the first 20 pipes of its lane.
+    score = keeper.ask("score")[3:]
+    assert [int(line[:2]) for line in score] == list(range(1, BEATS + 1))
+    assert all(line.count(":") == 20 * LANES for line in score)
+
+flood_with_each_command(come_back, f"visit {KEEPER}")

@@ -1,0 +1,126 @@
+"""What the scripts share: a server, its players, and a greedy crowd.
+
+The test runner sets PROGRAM and PORT.
+"""
+import os
+import socket
+import subprocess
+import time
+
+PORT = int(os.environ["PORT"])
+LANES, STEPS, BEATS = 8, 32, 32
+
+
+class Server:
+    def __init__(self, log=None, **settings):
+        self.log, self.settings = log, settings
+
+    def __enter__(self):
+        self.process = subprocess.Popen(
+            [os.environ["PROGRAM"], "--listen", f"127.0.0.1:{PORT}"],
+            stdout=subprocess.PIPE,
+            stderr=self.log,
+            env={**os.environ, **self.settings},
+        )
+        assert self.process.stdout.readline().startswith(b"listening on")
+        return self.process
+
+    def __exit__(self, *_):
+        self.process.kill()
+        self.process.wait()
+
+
+class Player:
+    def __init__(self):
+        self.socket = socket.create_connection(("127.0.0.1", PORT), timeout=30)
+        self.lines = self.socket.makefile()
+        assert self.read().startswith("The Gale Organ.")
+
+    def read(self):
+        line = self.lines.readline()
+        assert line, "the server closed the connection"
+        return line.rstrip("\n")
+
+    def write(self, text):
+        self.socket.sendall(text.encode())
+
+    def ask(self, command):
+        """Returns the lines of a reply. The reply to a `hush` after it marks the end."""
+        self.write(f"{command}\nhush\n")
+        return list(iter(self.read, "Hushed."))
+
+
+def take_every_place():
+    """Connects until the server is full. Little fits in these sockets, so replies soon back up."""
+    crowd = []
+    while len(crowd) < 1_000:
+        client = socket.socket()
+        client.setsockopt(socket.SOL_SOCKET, socket.SO_RCVBUF, 2_048)
+        client.setsockopt(socket.IPPROTO_TCP, socket.TCP_MAXSEG, 256)
+        client.settimeout(30)
+        client.connect(("127.0.0.1", PORT))
+        with client.makefile() as lines:
+            if lines.readline() == "! The moor is crowded. Try again later.\n":
+                return crowd
+            client.sendall(b"hush\n")  # One that has said nothing would give way to the next.
+            assert lines.readline() == "Hushed.\n"
+        crowd.append(client)
+    raise AssertionError("nobody was turned away")
+
+
+def play_beside_a_crowd(come_back, visit, flood):
+    """Every other client sends `flood` and reads nothing, on a server with little memory."""
+    with open("log", "w+") as log, Server(log, STET_MEMORY="32M"):
+        ann, listener = Player(), Player()
+        ann.ask(come_back)
+        ann.ask(visit)
+        listener.write(f"{visit}\nlisten\n")
+        crowd = take_every_place()
+        assert len(crowd) >= 100, len(crowd)
+        for client in crowd:
+            client.send(flood.encode())
+
+        until = time.monotonic() + 1.5
+        while time.monotonic() < until:
+            assert ann.ask("remove 1:32")[0] == "1:32 is now bare."
+            assert ann.ask("pipe 1:32 A3")[0].startswith("1:32 now has")
+            assert len(ann.ask("score")) == 3 + BEATS
+        listener.ask("look")
+        log.seek(0)
+        assert "task stopped" not in log.read(), "the server ran out of memory"
+    for client in crowd:
+        client.close()
+
+
+def flood_with_each_command(come_back, visit):
+    """Floods the full moor that `visit` leads to. The builder of `come_back` has lane 1 there."""
+    # The costliest use of each command. Those that change the moor come last, so it's full for the
+    # rest.
+    floods = {
+        "score": "score",
+        "look": "look\nlook 4",
+        "why": "why 4:32\nwhy 4:32 32",
+        "weather": "weather",
+        "help": "help",
+        "listen": "listen",
+        "hush": "listen\nhush",
+        "quit": "quit",
+        "join": come_back,
+        "found": "found",
+        "moors": "moors",
+        "visit": f"listen\nvisit\n{visit}",
+        "invite": "invite builder-2\ndismiss builder-2",
+        "dismiss": "dismiss builder-2\ninvite builder-2",
+        "gusts": f"gusts 1 {'s' * BEATS}\ngusts 1 {'G' * BEATS}",
+        "cap": "cap 1:1\nuncap 1:1",
+        "uncap": "uncap 1:1\ncap 1:1",
+        "pipe": "pipe 1:1 4000mm\npipe 1:1 100mm",
+        "shutter": "shutter 1:1 0\nshutter 1:1 100",
+        "remove": "remove 1:1\nshutter 1:1 0",
+    }
+    with Server():
+        commands = [line.split()[0] for line in Player().ask("help") if line.startswith("  ")]
+    assert sorted(floods) == sorted(commands)
+    for command, lines in floods.items():
+        print(f"a crowd floods the server with {command}", flush=True)
+        play_beside_a_crowd(come_back, visit, f"{come_back}\n{visit}\n" + f"{lines}\n" * 500)
