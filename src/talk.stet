@@ -212,28 +212,26 @@ fn Session.visit(edit self, venue: Venue) -> Text {
   "You're on {keeper}'s moor.{listed}"
 }
 
+// These two word their replies inside the change. Otherwise each of a crowd of builders would hold
+// two whole moors while it waited for the disk.
 fn build(venue: Venue, builder: Name, place: Square, order: Order) -> Text {
-  (before, after) = state.change((draft, now) => {
-    untouched = draft.moor(venue)
+  state.change((draft, now) => {
+    before = draft.moor(venue)
     draft.build(venue, builder, place, order, now)
-    (untouched, draft.moor(venue))
+    news.report(before, draft.moor(venue), place)
   })
-
-  news.report(before, after, place)
 }
 
 fn decree(venue: Venue, keeper: Name, given: Decree) -> Text {
-  (before, after) = state.change((draft, now) => {
-    untouched = draft.moor(venue)
+  state.change((draft, now) => {
+    before = draft.moor(venue)
     draft.decree(venue, keeper, given, now)
-    (untouched, draft.moor(venue))
+    match given {
+      :gusts(lane, _) => news.report_gusts(before, draft.moor(venue), lane)
+      :invite(name) => "{name} is a guest."
+      :dismiss(name) => "{name} is no longer a guest."
+    }
   })
-
-  match given {
-    :gusts(lane, _) => news.report_gusts(before, after, lane)
-    :invite(name) => "{name} is a guest."
-    :dismiss(name) => "{name} is no longer a guest."
-  }
 }
 
 fn Session.end(edit self, last_words: Str) -> Text {
