@@ -1,7 +1,7 @@
 // One listener's place in the running score.
 import ./moor { Moor }
 import ./news { News }
-import ./score
+import ./score { Passage }
 import ./weather
 
 // Times are counts of beats since the server's first.
@@ -22,13 +22,14 @@ pub fn Listener.move(edit self, news: News) {
 
 // Returns the news, and then a line for each beat that this listener hasn't had. One that's more
 // than a cycle behind is told so, and skips to the present.
-pub fn Listener.catch_up(edit self, moor: Moor, news: News, now: Size) -> Text {
+pub fn Listener.catch_up(edit self, take moor: Moor, news: News, now: Size) -> (Text, Passage) {
   require @last_heard <= now
 
   // No beat is left out, repeated or out of order, unless more than a cycle's worth are owed.
   claim @last_heard == now
   claim if now - old @last_heard <= 32 {
-    result == news.since(old @changes_known) + lines_between(moor, old @last_heard, now)
+    result.0 == news.since(old @changes_known)
+      and result.1.remaining() == score.lines_between(old moor, old @last_heard + 1, now + 1)
   }
 
   // No change is announced again on a later beat.
@@ -41,26 +42,7 @@ pub fn Listener.catch_up(edit self, moor: Moor, news: News, now: Size) -> Text {
     @last_heard = now - 1
   }
 
-  for elapsed in @last_heard + 1..=now { text.add("{score.line_after(moor, elapsed)}\n") }
+  owed = Passage { moor, next: @last_heard + 1, end: now + 1 }
   @last_heard = now
-  text
-}
-
-// The score's lines after the beat `heard`, up to and including `now`.
-spec fn lines_between(moor: Moor, heard: Size, now: Size) -> [u8] {
-  decreases now
-
-  if now <= heard { return [] }
-  lines_between(moor, heard, now - 1) + score.line_after(moor, now) + "\n"
-}
-
-test "a late listener gets each beat once, and a very late one skips ahead" {
-  var listener = Listener(News {}, 29)
-  expect listener.catch_up(Moor {}, News {}, 29) == ""
-  expect listener.catch_up(Moor {}, News {}, 32).lines().map(line => line[..2])
-    == ["31", "32", " 1"]
-  expect listener.catch_up(Moor {}, News {}, 64).lines().size == 32
-  expect listener.catch_up(Moor {}, News {}, 97)
-    == "* You fell behind, and missed 32 beats.\n{score.line_after(Moor {}, 97)}\n"
-  expect not listener.is_behind(97) and listener.is_behind(98)
+  (text, owed)
 }

@@ -9,20 +9,50 @@ const lowest_drawn = 12
 const columns = 37
 const beats_per_bar = 8
 
+const piece_size = 4 << 10  // A piece ends with the line that reaches this many bytes.
+
 pub const heading = """
   O open, C capped, ^ jumped. E4c^3 2:9 is the capped pipe at 2:9, at 3 times
   its lowest frequency. Ask about any note or silence with: why SQUARE BEAT
       C1    C2    C3    C4    C5    C6    C7
   """
 
-pub fn whole_cycle(moor: Moor) -> Text {
-  // Under its heading, it has the 32 lines that a listener gets in a cycle.
-  claim result
-    == ([heading] + range_list(0, 32).map(elapsed => line_after(moor, elapsed))).join("\n")
+// Lines of the score that have yet to be sent, from the beat `next` up to but not including `end`.
+// A cycle of the loudest moor takes about 60 KB, which is too much for each slow client to hold, so
+// they're written a piece at a time.
+pub data Passage { moor: Moor, next: Size, end: Size }
 
-  var lines: List<Text> = [heading]
-  for elapsed in 0..weather.beats { lines.push(line_after(moor, elapsed)) }
-  lines.join("\n")
+pub spec fn Passage.remaining(self) -> [u8] { lines_between(@moor, @next, @end) }
+
+pub spec fn lines_between(moor: Moor, first: Size, end: Size) -> [u8] {
+  decreases end - first
+
+  if end <= first { return [] }
+  line_after(moor, first) + "\n" + lines_between(moor, first + 1, end)
+}
+
+pub fn Passage.next_piece(edit self) -> Text? {
+  // The pieces add up to the passage, with no line left out, repeated or out of order.
+  claim match result {
+    some(piece) => (old self).remaining() == piece + @remaining() and @next > old @next
+    none => (old self).remaining().is_empty()
+  }
+
+  if @next >= @end { return none }
+  var piece = ""
+  while @next < @end and piece.size < piece_size {
+    piece.add("{line_after(@moor, @next)}\n")
+    @next += 1
+  }
+
+  piece
+}
+
+pub fn whole_cycle(take moor: Moor) -> Passage {
+  // It has the 32 lines that a listener gets in a cycle.
+  claim result.remaining() == lines_between(old moor, 0, 32)
+
+  Passage { moor, next: 0, end: weather.beats }
 }
 
 // The line that listeners get, once `elapsed` beats have gone by since the first.

@@ -2,6 +2,29 @@ import ./moor { at, blow, moor_of, scattered_moor, Structure }
 import ./pipe { Pipe }
 import ./square
 
+pub fn in_full(take passage: Passage) -> Text {
+  var text = ""
+  while passage.next_piece() is some(piece) { text.add(piece) }
+  text
+}
+
+fn printed_score(built: Moor) -> Text { "{heading}\n{in_full(whole_cycle(built))}" }
+
+test "even the loudest moor's score comes in small pieces" {
+  var loudest = Moor { weather: weather.Weather { patterns: [[:gale; 32]; 8] } }
+  for lane in 1..=8 {
+    for step in 1..=32 {
+      tower = Pipe { length: 100 + step, is_capped: true }
+      loudest.works[at(lane, step)] = moor.Work { builder: "ann", structure: :tower(tower) }
+    }
+  }
+
+  var passage = whole_cycle(loudest)
+  while passage.next_piece() is some(piece) { expect piece.size < 7_000 and piece.ends_with("\n") }
+  expect printed_score(loudest).lines()[3..].map(printed => labels_in(printed))
+    == modeled_labels(loudest)
+}
+
 test "a line shows each note's pitch, voice and square, from low to high" {
   chord = moor_of([
     (at(1, 1), :tower(Pipe { length: 390 })),
@@ -9,13 +32,13 @@ test "a line shows each note's pitch, voice and square, from low to high" {
     (at(7, 1), :tower(Pipe { length: 780, is_capped: true })),
     (at(8, 2), :tower(Pipe { length: 780 })),
   ])
-  expect whole_cycle(chord).lines()[2..6].join("\n") == """
+  expect printed_score(chord).lines()[2..6].join("\n") == """
         C1    C2    C3    C4    C5    C6    C7
      1 |..........C.........^.O..............| A2c 2:1, E4c^3 7:1, A4 1:1
      2 |.     .     .     .     . ^   .     .| E5^3 8:2
      3 |.     .     .     .     .     .     .|
     """
-  expect whole_cycle(chord).lines().size == 3 + 32
+  expect printed_score(chord).lines().size == 3 + 32
 }
 
 test "notes beyond the roll are drawn at its edges, and keep their names" {
@@ -85,7 +108,7 @@ pub fn song_in(phrase: Str) -> Map<Int, Text>? {
 test "the printed score of any moor has each sound once, and a mark for each pitch" (seed: u64) {
   built = scattered_moor(seed)
   expected = modeled_labels(built)
-  for index, printed in whole_cycle(built).lines()[3..] {
+  for index, printed in printed_score(built).lines()[3..] {
     expect printed[..2].trim() == "{index + 1}"
     expect labels_in(printed).sorted() == expected[index].sorted()
 

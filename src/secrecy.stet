@@ -5,6 +5,7 @@ part of state
 // Every way in which a command consults the State. Add a case for each new one.
 pub type Question =
   | moor(Venue)
+  | weather_of(Venue)
   | news_of(Venue)
   | has_moor(Venue)
   | guests_of(Name)
@@ -19,6 +20,7 @@ pub type Question =
 
 type Answer =
   | moor(Moor)
+  | weather(Weather)
   | news(News)
   | census(List<(Name, Int)>)
   | names(List<Name>)
@@ -30,6 +32,7 @@ fn answer(state: State, question: Question) -> Answer fails nothing {
   var draft = copy state
   match question {
     :moor(venue) => :moor(state.moor(venue))
+    :weather_of(venue) => :weather(state.weather_of(venue))
     :news_of(venue) => :news(state.news_of(venue))
     :has_moor(venue) => :truth(state.has_moor(venue))
     :guests_of(keeper) => :names(state.guests_of(keeper))

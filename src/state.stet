@@ -193,18 +193,24 @@ pub fn State.is_ruin(self, venue: Venue, work: Work, now: Moment) -> Bool {
 pub fn State.moor(self, venue: Venue) -> Moor {
   // The moor that players see and hear has the saved works and weather, and no others.
   claim every place: Square { result.works.get(place) == @work_at(venue, place) }
+  claim result.weather == @weather_of(venue)
+
+  :kept_by(keeper) = venue
+    else return Moor { works: @works.all().to_map(), weather: @weather_of(venue) }
+
+  var works = Map<Square, Work>()
+  works.reserve(@estate_works.count_under(keeper))
+  for row in @estate_works.all().under(keeper) { works[row.key().1] = row.value() }
+  Moor { works, weather: @weather_of(venue) }
+}
+
+pub fn State.weather_of(self, venue: Venue) -> Weather {
   claim match venue {
-    :common => result.weather == weather.common
-    :kept_by(keeper) => result.weather == @estates.get(keeper)?.weather
+    :common => result == weather.common
+    :kept_by(keeper) => result == @estates.get(keeper)?.weather
   }
 
-  match venue {
-    :common => Moor { works: @works.all().to_map(), weather: weather.common }
-    :kept_by(keeper) => Moor {
-      works: Map.of(@estate_works.all().under(keeper).to_list(), ((key, work)) => (key.1, work)),
-      weather: @estate(keeper).weather,
-    }
-  }
+  if venue is :kept_by(keeper) { @estate(keeper).weather } else { weather.common }
 }
 
 pub fn saved_moor(venue: Venue) -> Moor { database.state().moor(venue) }

@@ -12,7 +12,7 @@ import ./metronome { Metronome }
 import ./name { Name }
 import ./news
 import ./refusal { Refusal }
-import ./score
+import ./score { Passage }
 import ./square { Square }
 import ./state { database, Decree }
 import ./venue { Venue }
@@ -28,7 +28,7 @@ pub const options: listener.Options = listener.Options {
   request_read_timeout: 5m,
   shutdown_timeout: 4s,
   files_per_connection: 0,
-  memory_per_connection: 128 << 10,  // Lines sent ahead, copies of a full moor, and one reply.
+  memory_per_connection: 128 << 10,  // Lines sent ahead, a full moor, and a piece of its score.
 }
 
 type Session {
@@ -36,6 +36,7 @@ type Session {
   beat: Metronome,
   venue: Venue = :common,
   listener: Listener? = none,
+  unsent: Passage? = none,  // Lines of the score that follow the text that was just returned.
   builder: Name? = none,
   has_sent_command: Bool = false,
   is_over: Bool = false,
@@ -56,6 +57,7 @@ pub fn handle_connection(edit connection: listener.Connection, beat: Metronome) 
     invariant if session.builder is some(builder) { has_joined_as(builder) }
 
     connection.send(session.running_score())
+    send_passage(edit connection, session.unsent.take())
     connection.flush()  // If more lines have arrived already, `send` holds its bytes back.
 
     // A listener may never type again. TCP keepalive drops a dead one.
@@ -63,7 +65,17 @@ pub fn handle_connection(edit connection: listener.Connection, beat: Metronome) 
     connection.mark_idle()  // A shutdown doesn't wait for a connection that is between requests.
     line = connection.read_line_or(max_line_size, metronome.new_beat, () => session.is_beat_due())
       else continue
-    if not line.trim().is_empty() { connection.send("{session.respond(line)}\n") }
+    if line.trim().is_empty() { continue }
+    connection.send("{session.respond(line)}\n")
+    send_passage(edit connection, session.unsent.take())
+  }
+}
+
+fn send_passage(edit connection: listener.Connection, take unsent: Passage?) {
+  var passage = take unsent else return
+  while passage.next_piece() is some(piece) {
+    connection.send(piece)
+    connection.flush()
   }
 }
 
@@ -81,7 +93,9 @@ fn Session.running_score(edit self) -> Text {
   now = @beat.elapsed()
   if edit @listener is some(listening) and listening.is_behind(now) {
     saved = database.state()
-    return listening.catch_up(saved.moor(@venue), saved.news_of(@venue), now)
+    (notices, owed) = listening.catch_up(saved.moor(@venue), saved.news_of(@venue), now)
+    @unsent = owed
+    return notices
   }
 
   ""
@@ -160,8 +174,11 @@ fn Session.run(edit self, request: Command) -> Text {
       now = Clock.now()
       view.lane_details(@venue, saved.moor(@venue), lane, work => saved.is_ruin(@venue, work, now))
     }
-    :weather => state.saved_moor(@venue).weather.chart()
-    :score => score.whole_cycle(state.saved_moor(@venue))
+    :weather => database.state().weather_of(@venue).chart()
+    :score => {
+      @unsent = score.whole_cycle(state.saved_moor(@venue))
+      score.heading
+    }
     :listen => {
       if @listener is none {
         @listener = Listener(database.state().news_of(@venue), @beat.elapsed())
