@@ -31,8 +31,8 @@ class Server:
 
 
 class Player:
-    def __init__(self):
-        self.socket = socket.create_connection(("127.0.0.1", PORT), timeout=30)
+    def __init__(self, source="127.0.0.1"):
+        self.socket = socket.create_connection(("127.0.0.1", PORT), 30, (source, 0))
         self.lines = self.socket.makefile()
         assert self.read().startswith("The Gale Organ.")
 
@@ -68,9 +68,9 @@ def take_every_place():
     raise AssertionError("nobody was turned away")
 
 
-def play_beside_a_crowd(come_back, visit, flood):
+def play_beside_a_crowd(come_back, visit, flood, memory="32M"):
     """Every other client sends `flood` and reads nothing, on a server with little memory."""
-    with open("log", "w+") as log, Server(log, STET_MEMORY="32M"):
+    with open("log", "w+") as log, Server(log, STET_MEMORY=memory):
         ann, listener = Player(), Player()
         ann.ask(come_back)
         ann.ask(visit)

@@ -1,0 +1,54 @@
+#!/usr/bin/env python3
+"""Fills all 1,000 moors, restarts the server, and floods it. This takes a few minutes.
+
+Run it in an empty folder, with the built program's path in PROGRAM and a free port in PORT.
+"""
+import os
+import sys
+import time
+from concurrent.futures import ThreadPoolExecutor
+
+sys.path.insert(0, os.path.join(os.path.dirname(__file__), "..", "test"))
+from players import BEATS, LANES, STEPS, Player, Server, play_beside_a_crowd
+
+MOORS, GUESTS = 1_000, 16
+
+
+def name(number):
+    return f"long-keeper-{number:04}"
+
+
+def join(number):
+    """Returns the player and their line to rejoin. One address only gets 60 names an hour."""
+    player = Player(source=f"127.0.0.{2 + number // 50}")
+    return player, player.ask(f"join {name(number)}")[1]
+
+
+def fill_moor(number):
+    keeper = Player()
+    keeper.ask(come_backs[number])
+    lines = ["found"] + [f"invite {name((number + 1 + i) % MOORS)}" for i in range(GUESTS)]
+    for lane in range(1, LANES + 1):
+        lines += [f"pipe {lane}:{step} {100 + step}mm capped" for step in range(1, STEPS + 1)]
+        lines.append(f"gusts {lane} {'G' * BEATS}")
+    assert not any(line.startswith("!") for line in keeper.ask("\n".join(lines)))
+
+
+with Server(), ThreadPoolExecutor(16) as pool:
+    come_backs = [join(number)[1] for number in range(MOORS)]
+    list(pool.map(fill_moor, range(MOORS)))
+    assert join(MOORS)[0].ask("found") == ["! There's no room for new moors."]
+
+began = time.monotonic()
+with Server():
+    print(f"the server started in {time.monotonic() - began:.1f} s")
+    visitor = Player()
+    assert visitor.ask("moors") == [f"{name(i)} 256" for i in range(20)] + ["and 980 more"]
+    assert visitor.ask(f"visit {name(999)}")[0].count(",") == GUESTS - 1
+    assert all(line.count(":") == 20 * LANES for line in visitor.ask("score")[3:])
+
+visit = f"visit {name(500)}"
+for lines in ["moors", "listen\nscore", "uncap 1:1\ncap 1:1", "gusts 1 s\ngusts 1 G"]:
+    print(f"a crowd floods the server with {lines.split()[0]}", flush=True)
+    flood = f"{come_backs[500]}\n{visit}\n" + f"{lines}\n" * 500
+    play_beside_a_crowd(come_backs[500], visit, flood, memory="128M")
