@@ -12,6 +12,13 @@ pub fn State.found(edit self, keeper: Name, now: Moment) {
   claim succeeds == (not (old @estates).has(keeper) and (old @estates).size() < 1_000)
   claim if succeeds { @estates.get(keeper) == Estate { weather: weather.common } }
 
+  // Founding touches no other moor, and raises nothing. It renews only the keeper's week.
+  claim @estates.differs_only_at(old @estates, keeper)
+  claim identical(self, State { ..old self, estates: @estates, builders: @builders })
+  claim if succeeds { is_active(self, keeper, now) }
+  claim @builders.differs_only_at(old @builders, keeper)
+  claim if fails { identical(self, old self) }
+
   if @estates.has(keeper) {
     fail Refusal { reason: "You have a moor already. To go there, type: visit {keeper}" }
   }
@@ -24,7 +31,51 @@ pub fn State.found(edit self, keeper: Name, now: Moment) {
 // What only a keeper may do.
 pub type Decree = gusts(Lane, Pattern) | invite(Name) | dismiss(Name)
 
+// Whether `after` has what this decree asked for, and is otherwise as it was `before`.
+spec fn Decree.is_fulfilled(self, before: Estate, after: Estate) -> Bool {
+  has_lanes = every lane: Lane {
+    after.weather.patterns[lane - 1] == match self {
+      :gusts(chosen, pattern) if chosen == lane => pattern
+      else => before.weather.patterns[lane - 1]
+    }
+  }
+
+  has_guests = every name: Name {
+    after.guests.has(name)
+      == (self == :invite(name) or (before.guests.has(name) and self != :dismiss(name)))
+  }
+
+  has_lanes and has_guests
+}
+
 pub fn State.decree(edit self, venue: Venue, keeper: Name, decree: Decree, now: Moment) {
+  // **Keeping.** Only a keeper at home is obeyed, and then any decree that makes sense is.
+  claim succeeds
+    == (venue == :kept_by(keeper) and (old @estates).get(keeper) is some(was) and match decree {
+      :gusts(_, _) => true
+      :invite(name) => (old @builders).has(name)
+        and name != keeper
+        and not was.guests.has(name)
+        and was.guests.size < 16
+      :dismiss(name) => was.guests.has(name)
+    })
+
+  claim if succeeds {
+    (old @estates).get(keeper) is some(was)
+      and @estates.get(keeper) is some(estate)
+      and decree.is_fulfilled(was, estate)
+  }
+
+  // It touches no other moor, and nothing that stands. It renews only the keeper's week.
+  claim @estates.differs_only_at(old @estates, keeper)
+  claim @estate_news.differs_only_at(old @estate_news, keeper)
+  claim identical(@works, old @works)
+    and identical(@estate_works, old @estate_works)
+    and @news == old @news
+  claim if succeeds { is_active(self, keeper, now) }
+  claim @builders.differs_only_at(old @builders, keeper)
+  claim if fails { identical(self, old self) }
+
   if venue != :kept_by(keeper) {
     fail Refusal { reason: "Only a keeper may do that, on their own moor." }
   }
@@ -66,7 +117,11 @@ pub fn State.has_moor(self, venue: Venue) -> Bool {
 }
 
 // In alphabetical order.
-pub fn State.guests_of(self, keeper: Name) -> List<Name> { @estate(keeper).guests.keys().sorted() }
+pub fn State.guests_of(self, keeper: Name) -> List<Name> {
+  claim every name: Name { result.has(name) == @estates.get(keeper)?.guests.has(name) }
+
+  @estate(keeper).guests.keys().sorted()
+}
 
 // The keeper of each founded moor, and how many things stand there.
 pub fn State.census(self) -> List<(Name, Int)> {

@@ -182,6 +182,8 @@ pub fn State.mark_active(edit self, name: Name, now: Moment) {
 // that, the moor would fill up for good. A keeper's own moor is theirs to fill, and a guest who
 // is dismissed from it leaves ruins at once.
 pub fn State.is_ruin(self, venue: Venue, work: Work, now: Moment) -> Bool {
+  claim result == @is_abandoned(venue, work, now)
+
   if venue == :kept_by(work.builder) { return false }
   if not @may_build(venue, work.builder) { return true }
   owner = @builders.get(work.builder) else panic("a builder is never removed")
@@ -200,7 +202,19 @@ pub fn State.moor(self, venue: Venue) -> Moor {
 
   var works = Map<Square, Work>()
   works.reserve(@estate_works.count_under(keeper))
-  for row in @estate_works.all().under(keeper) { works[row.key().1] = row.value() }
+  for row in @estate_works.all().under(keeper) {
+    invariant every place: Square {
+      works.get(place)
+        == if _rest.rows_left().get((keeper, place)) is none {
+          @estate_works.row((keeper, place))
+        } else {
+          none
+        }
+    }
+
+    works[row.key().1] = row.value()
+  }
+
   Moor { works, weather: @weather_of(venue) }
 }
 
@@ -267,6 +281,10 @@ pub fn State.build(
   }
 
   claim identical(@estates, old @estates)
+  claim every elsewhere: Venue {
+    elsewhere == venue or @news_of(elsewhere) == (old self).news_of(elsewhere)
+  }
+
   claim if was is some(work) and work.builder != builder {
     @work_at(venue, place) == work
       or ((old self).is_abandoned(venue, work, now) and @work_at(venue, place) is none)
@@ -331,13 +349,9 @@ spec fn State.is_abandoned(self, venue: Venue, work: Work, now: Moment) -> Bool 
 fn State.count_works_of(self, venue: Venue, builder: Name) -> Int {
   claim result == match venue {
     :common => @works.entries().count(((_, work)) => work.builder == builder)
-    :kept_by(keeper) =>
-      @estate_works.entries().count(((key, work)) => key.0 == keeper and work.builder == builder)
+    :kept_by(_) => @moor(venue).works.values().count(work => work.builder == builder)
   }
 
-  match venue {
-    :common => @works.all().values().count(work => work.builder == builder)
-    :kept_by(keeper) =>
-      @estate_works.all().under(keeper).values().count(work => work.builder == builder)
-  }
+  standing = if venue is :common { @works.all().values() } else { @moor(venue).works.values() }
+  standing.count(work => work.builder == builder)
 }
