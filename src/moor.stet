@@ -167,6 +167,12 @@ pub fn Moor.sounds_on(self, beat: Beat) -> List<Sound> {
     every j in 0..i { result[j].place != result[i].place }
   }
 
+  // Each sound is from its own square, and no square comes twice.
+  prove every place: Square {
+    if @sound_at(place, beat) is some(sound) { sound.place == place }
+  }
+
+  prove @works.keys().all_distinct(place => place)
   @works.keys().filter_map(place => @sound_at(place, beat))
 }
 
