@@ -1,6 +1,6 @@
 #!/usr/bin/env python3
 """Plays the built server on the loudest moor there can be: a full one, with a gale on every beat."""
-from players import BEATS, LANES, STEPS, Player, Server, flood_with_each_command
+from players import BEATS, LANES, STEPS, Player, Server, flood_with_each_command, listen_beside_a_hog
 
 KEEPER = "longest-name-yet"
 
@@ -19,5 +19,6 @@ with Server():
     score = keeper.ask("score")[3:]
     assert [int(line[:2]) for line in score] == list(range(1, BEATS + 1))
     assert all(line.count(":") == 20 * LANES for line in score)
+    listen_beside_a_hog(score, f"visit {KEEPER}")
 
 flood_with_each_command(come_back, f"visit {KEEPER}")

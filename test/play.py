@@ -1,11 +1,8 @@
 #!/usr/bin/env python3
 """Plays the built server over real sockets, with a full common and a crowd of listeners."""
-import time
 from concurrent.futures import ThreadPoolExecutor
 
-from players import BEATS, LANES, STEPS, Player, Server, flood_with_each_command
-
-LISTENERS = 200
+from players import BEATS, LANES, STEPS, Player, Server, flood_with_each_command, listen_beside_a_hog
 
 
 def fill_lane(lane):
@@ -38,23 +35,7 @@ with Server() as server:
     assert page.lines.read() == ""
     assert Player().ask("join page")[0].startswith("Welcome, page.")
 
-    # A client that asks for much and reads nothing mustn't hold up the listeners.
-    hog = Player()
-    hog.write("score\n" * 5_000)
-
-    listeners = [Player() for _ in range(LISTENERS)]
-    for listener in listeners:
-        listener.write("listen\n")
-    began = time.monotonic()
-    for listener in listeners:
-        heard = [listener.read() for _ in range(4 + 10)][4:]
-        first = score.index(heard[0])
-        assert heard == (score * 2)[first : first + 10], heard
-    took = time.monotonic() - began
-    assert 4 < took < 15, f"ten beats took {took:.1f} s"
-
-    hog.lines.close()
-    hog.socket.close()
+    listen_beside_a_hog(score, "visit")
     server.terminate()
     assert server.wait(10) == 0
 

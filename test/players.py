@@ -9,6 +9,7 @@ import time
 
 PORT = int(os.environ["PORT"])
 LANES, STEPS, BEATS = 8, 32, 32
+LISTENERS = 200
 
 
 class Server:
@@ -48,6 +49,27 @@ class Player:
         """Returns the lines of a reply. The reply to a `hush` after it marks the end."""
         self.write(f"{command}\nhush\n")
         return list(iter(self.read, "Hushed."))
+
+
+def listen_beside_a_hog(score, visit):
+    """A client that asks for much and reads nothing mustn't hold up the listeners."""
+    hog = Player()
+    hog.ask(visit)
+    hog.write("score\n" * 5_000)
+
+    listeners = [Player() for _ in range(LISTENERS)]
+    for listener in listeners:
+        listener.write(f"{visit}\nlisten\n")
+    began = time.monotonic()
+    for listener in listeners:
+        heard = [listener.read() for _ in range(5 + 10)][5:]
+        first = score.index(heard[0])
+        assert heard == (score * 2)[first : first + 10], heard
+    took = time.monotonic() - began
+    assert 4 < took < 15, f"ten beats took {took:.1f} s"
+
+    hog.lines.close()
+    hog.socket.close()
 
 
 def take_every_place():
