@@ -1,5 +1,5 @@
 #!/usr/bin/env python3
-"""Fills all 1,000 moors, restarts the server, and floods it. This takes a few minutes.
+"""Fills all 1,000 moors, restarts the server, and floods it. This takes over a minute.
 
 Run it in an empty folder, with the built program's path in PROGRAM and a free port in PORT.
 """

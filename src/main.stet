@@ -1,6 +1,6 @@
 // gale-organ --listen HOST:PORT [--data DIR]
 //
-// A moor of organ pipes that the wind plays. README.md has the rules and the commands.
+// Moors of organ pipes that the wind plays. README.md has the rules and the commands.
 import cli
 import net
 import system
@@ -20,7 +20,7 @@ claim never uses state.State.add_builder except [joining.sign_up]
 
 data Options is cli.Cli {
   listen: net.Address,  // where players connect
-  data: cli.File?,      // the folder that holds the moor (data by default)
+  data: cli.File?,      // the folder that holds the moors (data by default)
 }
 
 fn serve(address: net.Address) {
