@@ -1,5 +1,4 @@
 // The gusts, which repeat every cycle. Each keeps to its lane, and moves one step on every beat.
-import arrays
 import ./pipe { Knots }
 import ./square { Lane, Square }
 
@@ -31,8 +30,15 @@ const common_symbols: [Str; square.lanes] = [
   "G...............................",
 ]
 
-pub const common = Weather {
-  patterns: arrays.map(common_symbols, row => parse_pattern(row) else panic("that's no pattern")),
+pub const common: Weather = parse_common()
+
+fn parse_common() -> Weather {
+  var patterns: [Pattern; square.lanes] = [[none; beats]; square.lanes]
+  for index, row in common_symbols {
+    patterns[index] = parse_pattern(row) else panic("the common's symbols are patterns")
+  }
+
+  Weather { patterns }
 }
 
 // Reads 1 to 32 symbols, in either case. Any beats that remain are lulls.
