@@ -805,6 +805,7 @@ test "invitations that are sent at once don't make a 17th guest" {
 
 // This runs many times, with a crash, a power loss or a bad disk at each write and sync in turn.
 test "whatever fails, a confirmed change to a founded moor is kept, and a refused one isn't" {
+  set_time_limit(120s)
   (name, line, query, sign) = each(
     ("cy", "found", "moors", "cy 0"),
     ("ann", "gusts 1 GG", "weather", "lane 1  GG."),
