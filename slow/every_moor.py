@@ -9,7 +9,8 @@ import time
 from concurrent.futures import ThreadPoolExecutor
 
 sys.path.insert(0, os.path.join(os.path.dirname(__file__), "..", "test"))
-from players import BEATS, LANES, STEPS, Player, Server, play_beside_a_crowd
+from players import BEATS, LANES, STEPS, Player, Server
+from players import play_beside_a_busy_crowd, play_beside_a_crowd
 
 MOORS, GUESTS = 1_000, 16
 
@@ -48,6 +49,7 @@ with Server():
     assert all(line.count(":") == 20 * LANES for line in visitor.ask("score")[3:])
 
 visit = f"visit {name(500)}"
+play_beside_a_busy_crowd(come_backs[500], visit, "moors")
 for lines in ["moors", "listen\nscore", "uncap 1:1\ncap 1:1", "gusts 1 s\ngusts 1 G"]:
     print(f"a crowd floods the server with {lines.split()[0]}", flush=True)
     flood = f"{come_backs[500]}\n{visit}\n" + f"{lines}\n" * 500

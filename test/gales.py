@@ -1,6 +1,7 @@
 #!/usr/bin/env python3
 """Plays the built server on the loudest moor there can be: a full one, with a gale on every beat."""
-from players import BEATS, LANES, STEPS, Player, Server, flood_with_each_command, listen_beside_a_hog
+from players import BEATS, LANES, STEPS, Player, Server
+from players import flood_with_each_command, listen_beside_a_hog, play_beside_a_busy_crowd
 
 KEEPER = "longest-name-yet"
 
@@ -21,4 +22,5 @@ with Server():
     assert all(line.count(":") == 20 * LANES for line in score)
     listen_beside_a_hog(score, f"visit {KEEPER}")
 
+play_beside_a_busy_crowd(come_back, f"visit {KEEPER}", "look")
 flood_with_each_command(come_back, f"visit {KEEPER}")

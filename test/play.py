@@ -2,7 +2,8 @@
 """Plays the built server over real sockets, with a full common and a crowd of listeners."""
 from concurrent.futures import ThreadPoolExecutor
 
-from players import BEATS, LANES, STEPS, Player, Server, flood_with_each_command, listen_beside_a_hog
+from players import BEATS, LANES, STEPS, Player, Server
+from players import flood_with_each_command, listen_beside_a_hog
 
 
 def fill_lane(lane):

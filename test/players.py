@@ -114,6 +114,25 @@ def play_beside_a_crowd(come_back, visit, flood, memory="32M"):
         client.close()
 
 
+def play_beside_a_busy_crowd(come_back, visit, command):
+    """A crowd sends work whose replies are too short to back up, so the server is never idle."""
+    with Server():
+        ann = Player()
+        ann.ask(f"{come_back}\n{visit}")
+        crowd = [Player() for _ in range(300)]
+        for player in crowd:
+            player.ask(visit)
+        for player in crowd:
+            player.write(f"{command}\n" * 500)
+
+        until = time.monotonic() + 4
+        while (began := time.monotonic()) < until:
+            assert ann.ask("pipe 1:32 A3")[0].startswith("1:32 now has")
+            assert len(ann.ask("score")) == 3 + BEATS
+            took = time.monotonic() - began
+            assert took < 15, f"a builder waited for {took:.1f} s"
+
+
 def flood_with_each_command(come_back, visit):
     """Floods the full moor that `visit` leads to. The builder of `come_back` has lane 1 there."""
     # The costliest use of each command. Those that change the moor come last, so it's full for the
