@@ -27,6 +27,9 @@ pub const options: listener.Options = listener.Options {
   read_timeout: 5m,
   request_read_timeout: 5m,
   shutdown_timeout: 4s,
+  // Otherwise a player who asks for a score may be put in line behind every busy connection, and
+  // those needn't ever finish.
+  queues_new_callers: false,
   files_per_connection: 0,
   memory_per_connection: 128 << 10,  // Lines sent ahead, a full moor, and a piece of its score.
 }
