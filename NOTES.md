@@ -1,8 +1,8 @@
 # Notes
 
 ## Open questions
-- **Should a keeper be able to get rid of a guest's things without dismissing them?** They can't: a guest's things are the guest's. But a keeper can dismiss, remove and invite back in a moment, and the guest isn't told. So rule 7 protects a guest from other guests, and not from the keeper.
-- **Should founding be harder than joining?** Any name may found a moor, and none is freed, so one address can take all 1,000 in 17 hours, and 17 addresses in a minute. Nobody can found one after that. The alternative is to free a moor that's empty and long unvisited by its keeper.
+- **Should `transpose` recut other builders' pipes?** Its ticket says that it recuts every pipe in the lane, for anyone who may build there. But rules 7 and 9 protect an active builder's pipes, and a keeper's at home, and the ticket doesn't lift them. So a lane that has such a pipe of someone else's is refused whole. The alternatives are to recut only one's own pipes, which leaves the lane in two keys, or to make an exception to those rules.
+- **Should `transpose` recut ruins?** It does, since the ticket says every pipe and no rule below protects a ruin. Until now a ruin could only be removed, and now a builder who comes back may find their pipes in another key. The alternative is to refuse until the ruins are removed.
 
 ## Rules that must always hold
 Rules 1 to 6 hold on every moor, under any weather.
@@ -16,15 +16,18 @@ Rules 1 to 6 hold on every moor, under any weather.
 7. Nobody else can change what I built while I've been active in the past week, by the server's date, unless it's on a moor from which I've been dismissed. A crash doesn't lose it.
 8. Nothing done on one moor changes what stands or sounds on another.
 9. Only I and my present guests can change my moor, only I can change its wind, its guests and my things there, and a crash loses none of it.
+10. A transposition happens whole or not at all, even across a crash, and no listener hears half of one.
+11. Going up and then down by the same amount brings back every pipe that was cut to a note.
 
 ## Other rules
 - A change, to a square or to the wind, is heard from the next beat, as if it had always been there, even by gusts that are partway across. `why` explains the moor as it stands now.
 - `pipe` or `shutter` on your own square replaces what's there. A tower takes wind even when its pipe is silent.
+- A ruin that's transposed is still its builder's, and still a ruin. Other builders' shutters never stop a transposition. If a lane has both a note that would be out of range and someone else's protected pipe, the refusal names the note's square.
 - A pitch is named by the nearest note, and in full descriptions is called sharp or flat if it's 10 cents off or more.
 - All listeners, on all moors, share one beat, which starts again from 1 when the server does. One who falls more than a cycle behind is told so, and skips to the present.
-- Listeners are told of their moor's last eight changes before each beat, and how many others there were. A lane's new gusts are one change. Invitations and dismissals aren't news.
+- Listeners are told of their moor's last eight changes before each beat, and how many others there were. A lane's new gusts are one change, and so is a transposition. Invitations and dismissals aren't news.
 - A listener who moves, by `visit` or `found`, loses any news that they were owed from the moor that they left. Visiting the moor where they already are loses none.
-- A builder is active when a `join`, an order to build, `found`, `gusts`, `invite` or `dismiss` of theirs is accepted, even if it changes nothing. Listening, visiting and being invited don't count, and time that the server is down counts against them.
+- A builder is active when a `join`, an order to build, `transpose`, `found`, `gusts`, `invite` or `dismiss` of theirs is accepted, even if it changes nothing. Listening, visiting and being invited don't count, and time that the server is down counts against them.
 - A ruin goes on sounding, and `moors` counts it. It stops being one once its builder is both active in the past week and free to build on that moor. On a founded moor, `look` says that the keeper or a guest may remove it.
 - A builder's week runs from the latest date at which they were active, even if the server's clock has since been set back. So a date that was wrongly far ahead protects their works until a week after it.
 - A name is 1 to 16 letters, digits or dashes, and is never freed. Its key is shown once, and can't be recovered. An address may ask for 60 new names an hour, and there's room for 100,000.
