@@ -9,6 +9,9 @@ const audible_cents = 10.0  // A cent is a hundredth of a semitone.
 // A note, counted up from C0.
 pub data Note { semitones: Int }
 
+// How many semitones higher a note moves, or lower if it's negative.
+pub type Interval = Int where -12 <= it <= 12 and it != 0
+
 fn semitones_above_c0(frequency: Millihertz) -> F64 {
   F64(concert_a.semitones) + 12.0 * (F64(frequency) / concert_a_frequency).log2()
 }
@@ -44,6 +47,15 @@ pub fn Note.cut_pipe(self, is_capped: Bool) -> Pipe? {
   meter = Pipe { length: 1_000, is_capped }
   length = F64(meter.length * meter.lowest_frequency()) / frequency
   Pipe { length: try Length.of(try length.round().to_int()), is_capped }
+}
+
+// Recuts a pipe, starting from the name of its lowest note, so one that was sharp or flat comes out
+// in tune. Returns none if no pipe has the new note.
+pub fn transposed(tower: Pipe, interval: Interval) -> Pipe? {
+  claim if result is some(cut) { cut.is_capped == tower.is_capped }
+
+  named = nearest(tower.lowest_frequency())
+  Note { semitones: named.semitones + interval }.cut_pipe(tower.is_capped)
 }
 
 // As in "A3 (219.9 Hz)" or "D2 (71.5 Hz, 47 cents flat)".

@@ -55,3 +55,43 @@ test "open pipes run from F1 to G#6, and capped ones an octave lower" {
   expect in_range.size == 64
   expect (in_range[0], in_range[63]) == if is_capped { ("F0", "G#5") } else { ("F1", "G#6") }
 }
+
+test "a pipe that's out of tune is transposed from its note's name" {
+  expect transposed(Pipe { length: 500 }, 1) == Pipe { length: 464 }
+
+  // The shortest pipe is a flat A6, which is beyond the notes that a pipe is cut to.
+  expect transposed(Pipe { length: 100 }, -1) == Pipe { length: 103 }
+  expect transposed(Pipe { length: 103 }, 1) is none
+}
+
+test "every pipe moves by just the interval, unless that takes it beyond F1 to G#6" {
+  is_capped = each(false, true)
+  interval: Interval = each(1..=12) * each(1, -1)
+  lowest = if is_capped { 5 } else { 17 }  // A cap drops F1 to F0.
+  for length in pipe.min_length..=pipe.max_length {
+    tower = Pipe { length, is_capped }
+    wanted = Note { semitones: nearest(tower.lowest_frequency()).semitones + interval }
+    moved = transposed(tower, interval)
+    expect (moved is not none) == (lowest <= wanted.semitones < lowest + 64)
+    if moved is some(cut) {
+      exact_length = ratio_to(wanted, 343_000_000) / (if is_capped { 4.0 } else { 2.0 })
+      expect cut.is_capped == is_capped and (F64(cut.length) - exact_length).abs() <= 0.5
+    }
+  }
+}
+
+test "going one way and then back restores every pipe that was cut to a note" {
+  // Its cap may have been put on or taken off since it was cut.
+  (was_capped, is_capped) = (each(false, true), each(false, true))
+  interval: Interval = each(1..=12) * each(1, -1)
+  var restored = 0
+  for semitones in -1..=120 {
+    cut = Note { semitones }.cut_pipe(was_capped) else continue
+    tower = Pipe { ..cut, is_capped }
+    moved = transposed(tower, interval) else continue
+    expect transposed(moved, -interval) == tower
+    restored += 1
+  }
+
+  expect restored == 64 - interval.abs()
+}
