@@ -138,3 +138,9 @@ fn State.may_build(self, venue: Venue, builder: Name) -> Bool {
     :kept_by(keeper) => builder == keeper or @estate(keeper).guests.has(builder)
   }
 }
+
+fn State.check_may_build(self, venue: Venue, builder: Name) {
+  if not @may_build(venue, builder) {
+    fail Refusal { reason: "Only this moor's keeper and guests may change it." }
+  }
+}

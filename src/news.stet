@@ -2,6 +2,7 @@
 import server/store
 import ./moor { Moor, Work }
 import ./name { Name }
+import ./note { Interval }
 import ./square { Lane, Square }
 import ./weather { Pattern }
 import ./wording
@@ -11,6 +12,7 @@ const max_kept = 8  // Listeners get no more than this on one beat, so it can't 
 pub type Change =
   | built(builder: Name, place: Square, work: Work?)
   | gusts(lane: Lane, pattern: Pattern)
+  | transposed(lane: Lane, interval: Interval)
 
 // How many changes there have ever been, and the last few of them.
 pub data News { count: Size = 0, latest: List<Change> = [] }
@@ -48,6 +50,7 @@ pub fn News.since(self, known: Size) -> Text {
       :built(_, place, some(work)) => "* {place.name()} now has {wording.description(work)}.\n"
       :built(builder, place, none) => "* {builder} cleared {place.name()}.\n"
       :gusts(lane, pattern) => "* {new_gusts(lane, pattern)}\n"
+      :transposed(lane, interval) => "* {new_key(lane, interval)}\n"
     })
   }
 
@@ -72,6 +75,11 @@ pub fn report_gusts(before: Moor, after: Moor, lane: Lane) -> Text {
 
 fn new_gusts(lane: Lane, pattern: Pattern) -> Text {
   "Lane {lane} now has {weather.symbols(pattern)}"
+}
+
+fn new_key(lane: Lane, interval: Interval) -> Text {
+  direction = if interval > 0 { "higher" } else { "lower" }
+  "Lane {lane} is {interval.abs().with_noun("semitone", "semitones")} {direction}."
 }
 
 // Begins a new line for each pipe beyond the step `past` whose song has changed.

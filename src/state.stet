@@ -1,5 +1,5 @@
 // What's saved, and the rules for changing it.
-part estates, secrecy
+part estates, secrecy, transposing
 
 import server/rules
 import server/saved_state
@@ -8,6 +8,7 @@ import ./building { Order }
 import ./moor { Moor, Work }
 import ./name { Name }
 import ./news { Change, News }
+import ./note { Interval }
 import ./refusal { Refusal }
 import ./square { Lane, Square }
 import ./venue { Venue }
@@ -315,10 +316,7 @@ pub fn State.build(
 
   claim succeeds == ((old self).is_welcome(venue, builder) and is_fair)
 
-  if not @may_build(venue, builder) {
-    fail Refusal { reason: "Only this moor's keeper and guests may change it." }
-  }
-
+  @check_may_build(venue, builder)
   standing = @work_at(venue, place)
   is_ruin = standing is some(existing) and @is_ruin(venue, existing, now)
   work = building.outcome(standing, is_ruin, builder, order)

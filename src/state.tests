@@ -1,4 +1,5 @@
 import ./moor { at }
+import ./pipe { Length, Pipe }
 
 const shutter: Order = :raise(:shutter(50))
 const start = Moment.epoch()
@@ -137,6 +138,77 @@ test "dismissal makes no ruins on any other moor" {
   state.build(:common, "bob", at(1, 1), shutter, start)
   state.decree(anns, "ann", :dismiss("bob"), start)
   expect state.build(:common, "ann", at(1, 1), :remove, start) fails Refusal { .. }
+}
+
+// ## Transposing
+
+fn open_pipe(length: Length) -> Order { :raise(:tower(Pipe { length })) }
+
+fn State.lengths(self, venue: Venue) -> List<Length> {
+  built = @moor(venue)
+  built.works.keys().filter_map(place => built.pipe_at(place)?.length)
+}
+
+// Bob is ann's guest. On both her moor and the common, she has a C4 at 1:2 and another at 2:2.
+fn with_anns_pipes() -> State {
+  var state = with_anns_moor()
+  state.decree(anns, "ann", :invite("bob"), start)
+  for venue in [Venue.common, anns] {
+    for lane in 1..=2 {
+      state.build(venue, "ann", at(lane, 2), open_pipe(656), start)
+    }
+  }
+
+  state
+}
+
+test "a transposition recuts one lane of one moor, past anyone's shutter, and is one change" {
+  (venue, elsewhere) = each((Venue.common, anns), (anns, Venue.common))
+  var state = with_anns_pipes()
+  state.build(venue, "bob", at(1, 1), shutter, start)
+  state.build(venue, "ann", at(1, 32), open_pipe(438), start)
+  state.transpose(venue, "ann", 1, 2, start + 1h)
+
+  expect state.lengths(venue) == [584, 390, 656] and state.lengths(elsewhere) == [656, 656]
+  expect state.work_at(venue, at(1, 1)) == Work { builder: "bob", structure: :shutter(50) }
+  expect state.news_of(venue).since(4) == "* Lane 1 is 2 semitones higher.\n"
+  expect state.news_of(elsewhere).count == 2
+  expect state.builders.get("ann")?.last_active == start + 1h
+}
+
+test "a lane that has another active builder's pipe is refused whole, even to the keeper" {
+  venue = each(Venue.common, anns)
+  var state = with_anns_pipes()
+  state.build(venue, "bob", at(1, 1), open_pipe(438), start)
+  now = start + each(-1_000h, 168h - 1ms)
+  expect state.transpose(venue, "bob", 1, 2, now) fails Refusal {
+    reason: "The pipe at 1:2 is ann's, so you can't change it.",
+  }
+
+  expect state.transpose(venue, "ann", 1, 2, now) fails Refusal {
+    reason: "The pipe at 1:1 is bob's, so you can't change it.",
+  }
+
+  expect state.lengths(venue) == [438, 656, 656]
+}
+
+test "the first note that's out of range is named, even behind someone else's pipe" {
+  var state = with_anns_pipes()
+  for step in reverse 9..=10 {
+    state.build(anns, "bob", at(1, step), open_pipe(4_000), start)
+  }
+
+  expect state.transpose(anns, "bob", 1, -1, start) fails Refusal {
+    reason: "The pipe at 1:9 can't be cut that low.",
+  }
+}
+
+test "a dismissed guest can't transpose even their own pipes" {
+  var state = with_anns_pipes()
+  state.build(anns, "bob", at(3, 1), open_pipe(656), start)
+  state.transpose(anns, "bob", 3, 2, start)
+  state.decree(anns, "ann", :dismiss("bob"), start)
+  expect state.transpose(anns, "bob", 3, -2, start) fails Refusal { .. }
 }
 
 // ## The store's rules
