@@ -2,7 +2,7 @@
 import ./building { Order }
 import ./moor { Percent }
 import ./name { Name }
-import ./note
+import ./note { Interval }
 import ./pipe { Length, Pipe }
 import ./refusal { Refusal }
 import ./square { Lane, Square }
@@ -21,32 +21,34 @@ pub type Command =
   | why(Square, Beat?)
   | join(name: Name, key: Text?)
   | build(Square, Order)
+  | transpose(Lane, Interval)
   | moors
   | visit(Venue)
   | found
   | decree(Decree)
 
-table Verb | arguments: Str = ""    | purpose: Str {
-  look     | "[LANE]"               | "draw the moor, or list what stands in a lane"
-  weather  | ""                     | "show when the gusts come"
-  score    | ""                     | "show one whole cycle of the score"
-  listen   | ""                     | "follow the score as it plays"
-  hush     | ""                     | "stop following it"
-  why      | "SQUARE [BEAT]"        | "ask why a pipe is silent, or sings as it does"
-  join     | "NAME [KEY]"           | "take a new name, or come back to yours"
-  pipe     | "SQUARE SIZE [capped]" | "raise a pipe: pipe 3:5 A3, or pipe 3:5 780mm"
-  shutter  | "SQUARE PERCENT"       | "raise a shutter that lets that much wind by"
-  cap      | "SQUARE"               | "cap a pipe: an octave lower, odd overtones only"
-  uncap    | "SQUARE"               | "take its cap off"
-  remove   | "SQUARE"               | "take down a pipe or a shutter"
-  moors    | ""                     | "list the moors that builders have founded"
-  visit    | "[NAME]"               | "go to that builder's moor, or to the common"
-  found    | ""                     | "found a moor of your own, and go there"
-  gusts    | "LANE PATTERN"         | "set a lane's wind on your moor: gusts 1 b...p.s.G"
-  invite   | "NAME"                 | "let someone build on your moor"
-  dismiss  | "NAME"                 | "stop them, and make ruins of what they built"
-  help     | ""                     | "show this list"
-  quit     | ""                     | "leave"
+table Verb  | arguments: Str = ""    | purpose: Str {
+  look      | "[LANE]"               | "draw the moor, or list what stands in a lane"
+  weather   | ""                     | "show when the gusts come"
+  score     | ""                     | "show one whole cycle of the score"
+  listen    | ""                     | "follow the score as it plays"
+  hush      | ""                     | "stop following it"
+  why       | "SQUARE [BEAT]"        | "ask why a pipe is silent, or sings as it does"
+  join      | "NAME [KEY]"           | "take a new name, or come back to yours"
+  pipe      | "SQUARE SIZE [capped]" | "raise a pipe: pipe 3:5 A3, or pipe 3:5 780mm"
+  shutter   | "SQUARE PERCENT"       | "raise a shutter that lets that much wind by"
+  cap       | "SQUARE"               | "cap a pipe: an octave lower, odd overtones only"
+  uncap     | "SQUARE"               | "take its cap off"
+  remove    | "SQUARE"               | "take down a pipe or a shutter"
+  transpose | "LANE SEMITONES"       | "recut a lane's pipes in a new key: transpose 3 -2"
+  moors     | ""                     | "list the moors that builders have founded"
+  visit     | "[NAME]"               | "go to that builder's moor, or to the common"
+  found     | ""                     | "found a moor of your own, and go there"
+  gusts     | "LANE PATTERN"         | "set a lane's wind on your moor: gusts 1 b...p.s.G"
+  invite    | "NAME"                 | "let someone build on your moor"
+  dismiss   | "NAME"                 | "stop them, and make ruins of what they built"
+  help      | ""                     | "show this list"
+  quit      | ""                     | "leave"
 }
 
 fn Verb.usage(self) -> Text { "{@name} {@arguments}".trim_end() }
@@ -89,6 +91,7 @@ pub fn parse(line: [u8]) -> Command? fails Refusal {
     (:cap, [place]) => :build(parse_square(place), :set_cap(true))
     (:uncap, [place]) => :build(parse_square(place), :set_cap(false))
     (:remove, [place]) => :build(parse_square(place), :remove)
+    (:transpose, [lane, interval]) => :transpose(parse_lane(lane), parse_interval(interval))
     (:moors, []) => :moors
     (:visit, []) => :visit(:common)
     (:visit, [keeper]) => :visit(:kept_by(parse_name(keeper)))
@@ -112,6 +115,11 @@ fn parse_lane(word: Str) -> Lane {
 fn parse_beat(word: Str) -> Beat {
   if word.parse_digits(10) is some(number) and Beat.of(number) is some(beat) { return beat }
   fail Refusal { reason: "A beat is a number from 1 to {weather.beats}." }
+}
+
+fn parse_interval(word: Str) -> Interval {
+  if word.to_int() is some(number) and Interval.of(number) is some(interval) { return interval }
+  fail Refusal { reason: "Give 1 to 12 semitones to go up, or -1 to -12 to go down." }
 }
 
 fn parse_pattern(word: Str) -> Pattern {

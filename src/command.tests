@@ -31,6 +31,12 @@ test "a pattern starts at beat 1, in either case, and the rest is lulls" {
     == :decree(:gusts(8, pattern))
 }
 
+test "an interval goes down with a minus, and up with a plus or no sign" {
+  semitones = each(1..=12)
+  expect parse("transpose 8 {each("", "+")}{semitones}") == :transpose(8, semitones)
+  expect parse("transpose 1 -{semitones}") == :transpose(1, -semitones)
+}
+
 test "the ends of each range are accepted" {
   line = each("pipe 1:1 100mm", "pipe 8:32 4000mm", "shutter 1:1 0", "shutter 1:1 100%")
   expect parse(line) is some(:build(_, _))
@@ -58,6 +64,12 @@ test "a wrong argument is refused" {
     "gusts 1 bx",
     "gusts 1 b b",
     "gusts 1 b................................",
+    "transpose 1 -0",
+    "transpose 1 +-2",
+    "transpose 1 --2",
+    "transpose 1 - 2",
+    "transpose 1 +",
+    "transpose 1 -9223372036854775808",
     "visit a_b",
     "join a_b",
     "join abcdefghijklmnopq",
@@ -68,6 +80,7 @@ test "a wrong argument is refused" {
 test "no line makes the parser panic" (verb: Verb, place: Square, rest: Text, noise: List<u8>) {
   _ = parse(noise) catch _ {}
   _ = parse("{verb.name} {rest}") catch _ {}
+  _ = parse("{verb.name} {place.lane} {rest}") catch _ {}
   _ = parse("{verb.name} {place.name()} {rest}") catch _ {}
 }
 

@@ -830,6 +830,130 @@ test "whatever fails, a confirmed change to a founded moor is kept, and a refuse
   })
 }
 
+// ## Transposing
+
+// The last program without `transpose` wrote this, with the same names and keys as `old_journal`.
+// The common is bare, and ann's moor has her `phrases`, and shutters in lane 8.
+const journal_with_tune: [u8] = embed "../test/data/before_transposing.journal"
+
+// The lengths of a lane's pipes, as `look` gives them.
+fn lengths(connection: Str, lane: Lane) -> List<Int> {
+  send(connection, "look {lane}")
+    .lines()
+    .filter_map(line => (try line.cut_text(" pipe of ").1).cut(' ').0.to_int())
+}
+
+const lengths_in_c: List<Int> = [656, 656, 438, 438, 390, 390, 438]
+
+const phrase_in_d: List<Text> = [
+  "1 D4 1:1", "2 D4 1:2", "3 A4 1:3", "4 A4 1:4", "5 B4 1:5", "6 B4 1:6", "7 A4 1:7",
+]
+
+fn ann_goes_up_a_tone_and_back() {
+  in_c = tune("ann")
+  expect send("ann", "transpose 1 +2") == """
+    Lane 1 is 2 semitones higher.
+    1:1 sings D4 on beat 1.
+    1:2 sings D4 on beat 2.
+    1:3 sings A4 on beat 3.
+    1:4 sings A4 on beat 4.
+    1:5 sings B4 on beat 5.
+    1:6 sings B4 on beat 6.
+    1:7 sings A4 on beat 7.
+    """
+  expect in_c.size == 28 and tune("ann") == phrase_in_d + in_c[7..]
+  expect lengths("ann", 1) == [584, 584, 390, 390, 347, 347, 390]
+  expect first_line("ann", "transpose 1 -2") == "Lane 1 is 2 semitones lower."
+  expect lengths("ann", 1) == lengths_in_c
+}
+
+fn taller_towers_take_more_wind() {
+  expect send("ann", "transpose 1 -12").ends_with("\n1:6 sings A3 on beat 6.\n1:7 never sounds.")
+  expect send("ann", "why 1:7 7").contains("and gets 9.")
+  expect send("ann", "transpose 1 12").ends_with("\n1:7 sings G4 on beat 7.")
+}
+
+fn caps_and_shutters_are_kept() {
+  for line in ["gusts 6 b", "shutter 6:1 90", "pipe 6:2 D3 capped", "pipe 6:3 500mm"] {
+    _ = send("ann", line)
+  }
+
+  expect send("ann", "transpose 6 1")
+    == "Lane 6 is 1 semitone higher.\n6:2 sings D#3 on beat 2.\n6:3 sings F#4 on beat 3."
+  expect lengths("ann", 6) == [551, 464]
+  expect send("ann", "look 6").contains("6:1   ann's shutter, 90% open\n6:2   ann's capped pipe")
+  expect first_line("ann", "transpose 6 -1") == "Lane 6 is 1 semitone lower."
+  expect lengths("ann", 6) == [584, 491]
+}
+
+fn a_note_out_of_range_stops_the_lane() {
+  for line in ["pipe 6:4 G6", "pipe 6:5 G#6"] { _ = send("ann", line) }
+  before = send("ann", "look 6")
+  for (interval, place) in [(2, "6:4"), (1, "6:5")] {
+    expect send("ann", "transpose 6 {interval}") == "! The pipe at {place} can't be cut that high."
+    expect send("ann", "look 6") == before
+  }
+}
+
+fn senseless_transpositions_are_refused() {
+  expect send("ann", "transpose 8 1") == "! Lane 8 has no pipes."
+  for arguments in ["9 1", "1 0", "1 13", "1 -13", "1 1.5", "1"] {
+    expect is_refused("ann", "transpose {arguments}")
+  }
+
+  _ = send("stranger", "visit ann")
+  expect send("stranger", "transpose 1 2") == not_joined
+  expect lengths("ann", 1) == lengths_in_c
+}
+
+fn news_for(listener: Str) -> List<Text> {
+  heard_after(listener, "").filter(line => line.starts_with("*"))
+}
+
+fn only_anns_listeners_are_told() {
+  _ = send("near", "visit ann")
+  for listener in ["near", "far"] {
+    expect not send(listener, "listen").contains("*") and news_for(listener) == []
+  }
+
+  _ = send("ann", "transpose 1 2")
+  expect news_for("near") == ["* Lane 1 is 2 semitones higher."]
+  expect news_for("far") == []
+}
+
+fn cy_transposes_on_the_common() {
+  anns_lane = send("ann", "look 2")
+  come_back_with_old_key("cy")
+  _ = send("cy", "pipe 2:1 A3")
+  expect send("cy", "transpose 2 3")
+    == "Lane 2 is 3 semitones higher.\n2:1 sings C4 on beats 1 9 25, and C5 on beat 17."
+  expect send("ann", "look 2") == anns_lane
+}
+
+fn the_new_keys_outlast_a_crash() {
+  scenarios.kill()
+  start([])
+  expect lengths("later", 2) == [656]
+  _ = send("later", "visit ann")
+  expect tune("later").filter(sound => sound.contains(" 1:")) == phrase_in_d
+}
+
+test "a tune that an older program saved is put into other keys" {
+  files: List<(Str, [u8])> = [("data/state.0", journal_with_tune)]
+  scenarios.run(main, settings: ["--listen", "127.0.0.1:8090"], files: files, () => {
+    come_back_with_old_key("ann")
+    _ = send("ann", "visit ann")
+    ann_goes_up_a_tone_and_back()
+    taller_towers_take_more_wind()
+    caps_and_shutters_are_kept()
+    a_note_out_of_range_stops_the_lane()
+    senseless_transpositions_are_refused()
+    only_anns_listeners_are_told()
+    cy_transposes_on_the_common()
+    the_new_keys_outlast_a_crash()
+  })
+}
+
 // ## Against a plain model
 
 type Player = ann | bob | cy  // Each is both a name, and a connection that may ask for any name.

@@ -77,6 +77,16 @@ fn new_gusts(lane: Lane, pattern: Pattern) -> Text {
   "Lane {lane} now has {weather.symbols(pattern)}"
 }
 
+// The reply to a builder who transposed a lane, which gives every pipe's song, changed or not.
+pub fn report_transposition(after: Moor, lane: Lane, interval: Interval) -> Text {
+  var text = new_key(lane, interval)
+  for place in after.pipes_in(lane) {
+    text.add("\n{place.name()} {wording.song(after.song(place))}.")
+  }
+
+  text
+}
+
 fn new_key(lane: Lane, interval: Interval) -> Text {
   direction = if interval > 0 { "higher" } else { "lower" }
   "Lane {lane} is {interval.abs().with_noun("semitone", "semitones")} {direction}."

@@ -11,9 +11,10 @@ import ./listening { Listener }
 import ./metronome { Metronome }
 import ./name { Name }
 import ./news
+import ./note { Interval }
 import ./refusal { Refusal }
 import ./score { Passage }
-import ./square { Square }
+import ./square { Lane, Square }
 import ./state { database, Decree }
 import ./venue { Venue }
 import ./view
@@ -206,6 +207,7 @@ fn Session.run(edit self, request: Command) -> Text {
       "Welcome back, {name}."
     }
     :build(place, order) => build(@venue, @joined_name(), place, order)
+    :transpose(lane, interval) => transpose(@venue, @joined_name(), lane, interval)
     :moors => view.moors(database.state().census())
     :visit(venue) => @visit(venue)
     :found => {
@@ -232,13 +234,20 @@ fn Session.visit(edit self, venue: Venue) -> Text {
   "You're on {keeper}'s moor.{listed}"
 }
 
-// These two word their replies inside the change. Otherwise each of a crowd of builders would hold
-// two whole moors while it waited for the disk.
+// These word their replies inside the change. Otherwise each of a crowd of builders would hold two
+// whole moors while it waited for the disk.
 fn build(venue: Venue, builder: Name, place: Square, order: Order) -> Text {
   state.change((draft, now) => {
     before = draft.moor(venue)
     draft.build(venue, builder, place, order, now)
     news.report(before, draft.moor(venue), place)
+  })
+}
+
+fn transpose(venue: Venue, builder: Name, lane: Lane, interval: Interval) -> Text {
+  state.change((draft, now) => {
+    draft.transpose(venue, builder, lane, interval, now)
+    news.report_transposition(draft.moor(venue), lane, interval)
   })
 }
 

@@ -155,6 +155,7 @@ def flood_with_each_command(come_back, visit):
         "gusts": f"gusts 1 {'s' * BEATS}\ngusts 1 {'G' * BEATS}",
         "cap": "cap 1:1\nuncap 1:1",
         "uncap": "uncap 1:1\ncap 1:1",
+        "transpose": "transpose 1 -1\ntranspose 1 1",
         "pipe": "pipe 1:1 4000mm\npipe 1:1 100mm",
         "shutter": "shutter 1:1 0\nshutter 1:1 100",
         "remove": "remove 1:1\nshutter 1:1 0",
