@@ -106,10 +106,20 @@ fn is_fair_to_builder(before: State, after: State, was: Work?, now: Work?, time:
   name = was?.builder else return true
   if now is some(rebuilt) and rebuilt.builder != name { return false }
   if is_active(after, name, time) { return true }
-  now is none and before.builders.get(name) is some(absent) and time - absent.last_active >= 168h
+  (now is none or is_recut(was, now))
+    and before.builders.get(name) is some(absent)
+    and time - absent.last_active >= 168h
 }
 
-// The same on a founded moor, where it also doesn't call `may_build`.
+// Whether these are the same builder's pipe, with the same cap.
+fn is_recut(was: Work?, now: Work?) -> Bool {
+  was?.builder == now?.builder
+    and was?.structure is some(:tower(earlier))
+    and now?.structure is some(:tower(later))
+    and earlier.is_capped == later.is_capped
+}
+
+// Like `is_fair_to_builder`, for a founded moor. It also doesn't call `may_build`.
 fn is_fair_on_estate(
   before: State,
   after: State,
@@ -120,9 +130,13 @@ fn is_fair_on_estate(
 ) -> Bool {
   guests = before.estates.get(keeper)?.guests else return false
   if now is some(built) {
-    return (built.builder == keeper or guests.has(built.builder))
+    is_builders_own = (built.builder == keeper or guests.has(built.builder))
       and is_active(after, built.builder, time)
       and (was is none or was?.builder == built.builder)
+    if is_builders_own { return true }
+
+    // Anyone else may only recut a pipe, and only one that they could remove.
+    if not is_recut(was, now) { return false }
   }
 
   owner = was?.builder else return true

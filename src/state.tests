@@ -192,6 +192,23 @@ test "a lane that has another active builder's pipe is refused whole, even to th
   expect state.lengths(venue) == [438, 656, 656]
 }
 
+test "a ruin is recut with the rest of its lane, and is still its builder's ruin" {
+  (venue, wait) = each((Venue.common, 168h), (anns, 168h), (anns, 1h))
+  var state = with_anns_pipes()
+  state.build(venue, "bob", at(1, 1), open_pipe(438), start)
+  if wait < 168h { state.decree(anns, "ann", :dismiss("bob"), start) }
+  state.transpose(venue, "ann", 1, 2, start + wait)
+
+  ruin = Work { builder: "bob", structure: :tower(Pipe { length: 390 }) }
+  expect state.work_at(venue, at(1, 1)) == ruin and state.is_ruin(venue, ruin, start + wait)
+  expect state.lengths(venue) == [390, 584, 656]
+}
+
+test "a guest can't transpose the keeper's pipes, however long the keeper is away" {
+  var state = with_anns_pipes()
+  expect state.transpose(anns, "bob", 1, 2, start + 10_000h) fails Refusal { .. }
+}
+
 test "the first note that's out of range is named, even behind someone else's pipe" {
   var state = with_anns_pipes()
   for step in reverse 9..=10 {
@@ -215,15 +232,17 @@ test "a dismissed guest can't transpose even their own pipes" {
 
 // Returns the rule that's broken if `change` is made at `now`, after ann has built at 1:1 on the
 // common. On her own moor, she has built at 1:1, her guest bob at 1:2, and dee, who has since been
-// dismissed, at 1:3.
+// dismissed, at 1:3. Those are shutters, and each has a pipe beside it in lane 2.
 fn broken_rule(now: Moment, change: fn(edit State)) -> Text? {
   var before = with_anns_moor()
   before.build(:common, "ann", at(1, 1), shutter, start)
+  before.build(:common, "ann", at(2, 1), open_pipe(656), start)
   before.add_builder("dee", [4; 32], start)
   builders: List<Name> = ["ann", "bob", "dee"]
   for index, builder in builders {
     if builder != "ann" { before.decree(anns, "ann", :invite(builder), start) }
     before.build(anns, builder, at(1, 1 + index), shutter, start)
+    before.build(anns, builder, at(2, 1 + index), open_pipe(656), start)
   }
 
   before.decree(anns, "ann", :dismiss("dee"), start)
@@ -263,7 +282,7 @@ test "the store refuses activity at any time but the change's own" {
   expect broken_rule(now, state => state.add_builder("cy", [3; 32], now)) is none
 }
 
-test "the store lets a change that isn't the builder's do nothing but remove a ruin" {
+test "the store lets a change that isn't the builder's do nothing to a shutter but remove a ruin" {
   rule = "an absent builder loses only ruins"
   expect broken_rule(start + 168h - 1ms, state => state.works.remove(at(1, 1))) == rule
   expect broken_rule(start + 168h, state => state.works.remove(at(1, 1))) is none
@@ -333,5 +352,34 @@ test "the store lets only a keeper or a guest raise a work there, on a bare squa
   })
 
   is_allowed = actor == builder and (builder, step) is ("ann", 1 | 4) | ("bob", 2 | 4)
+  expect broken == if is_allowed { none } else { estate_rule }
+}
+
+test "the store lets a pipe on the common be recut once it's a ruin, but not capped or taken" {
+  wait = each(168h - 1ms, 168h)
+  is_capped = each(false, true)
+  structure: moor.Structure = each(:tower(Pipe { length: 584, is_capped }), :shutter(0))
+  work = Work { builder: each("ann", "bob"), structure }
+  is_allowed = wait == 168h and work.builder == "ann" and structure is :tower(_) and not is_capped
+  expect broken_rule(start + wait, state => state.works.put(at(2, 1), work))
+    == if is_allowed { none } else { "an absent builder loses only ruins" }
+}
+
+test "the store lets a pipe on a founded moor be recut only by those who could remove it" {
+  (step, builder, wait, allowed): (Int, Name, Duration, Text) = each(
+    (1, "ann", 168h, "ann"),
+    (2, "bob", 168h - 1ms, "bob"),
+    (2, "bob", 168h, "ann bob"),
+    (3, "dee", 1h, "ann bob"),
+  )
+  actor: Name = each("ann", "bob", "dee")
+  is_capped = each(false, true)
+  work = Work { builder, structure: :tower(Pipe { length: 584, is_capped }) }
+  broken = broken_rule(start + wait, state => {
+    state.mark_active(actor, start + wait)
+    state.estate_works.put(("ann", at(2, step)), work)
+  })
+
+  is_allowed = allowed.contains(actor) and (actor == builder or not is_capped)
   expect broken == if is_allowed { none } else { estate_rule }
 }

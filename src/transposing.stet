@@ -19,7 +19,9 @@ pub fn State.transpose(
   }
 
   for place in pipes {
-    if @work_at(venue, place) is some(work) and work.builder != builder {
+    if @work_at(venue, place) is some(work)
+        and work.builder != builder
+        and not @is_ruin(venue, work, now) {
       fail Refusal {
         reason: "The pipe at {place.name()} is {work.builder}'s, so you can't change it.",
       }
