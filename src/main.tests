@@ -954,6 +954,93 @@ test "a tune that an older program saved is put into other keys" {
   })
 }
 
+test "nobody can transpose another builder's pipe, until it's a ruin" {
+  with_server(() => {
+    _ = ann_raises_a_pipe()
+    _ = join("bob")
+    _ = send("bob", "pipe 3:1 C4")
+    expect send("bob", "transpose 3 12") == "! The pipe at 3:5 is ann's, so you can't change it."
+    expect lengths("bob", 3) == [656, 780]
+
+    scenarios.move_clock(scenarios.day * 7)
+    expect first_line("bob", "transpose 3 12") == "Lane 3 is 12 semitones higher."
+    expect lengths("bob", 3) == [328, 390]
+  })
+}
+
+// Gives ann a C4, an E4 and a G4 in lane 4, on the moor that `visit` leads to. Returns her line to
+// come back with.
+fn ann_raises_a_chord(visit: Str) -> Text {
+  come_back = found("ann")
+  for line in [visit, "pipe 4:1 C4", "pipe 4:9 E4", "pipe 4:17 G4"] {
+    expect not is_refused("ann", line)
+  }
+
+  come_back
+}
+
+// This runs many times, with a crash, a power loss or a bad disk at each write and sync in turn.
+test "whatever fails, a lane is transposed whole or not at all" {
+  set_time_limit(120s)
+  visit = each("visit", "visit ann")
+  with_server(() => {
+    _ = ann_raises_a_chord(visit)
+    reply = simulate(() => send("ann", "transpose 4 2"))
+
+    _ = send("later", visit)
+    is_kept = lengths("later", 4) == [584, 464, 390]
+    expect is_kept or lengths("later", 4) == [656, 520, 438]
+    if reply.starts_with("Lane 4 is") { expect is_kept }
+    if reply.contains("nothing has changed") { expect not is_kept }
+  })
+}
+
+test "transpositions that are sent at once all count" {
+  with_server(() => {
+    come_back = ann_raises_a_chord("visit")
+    intervals = [5, -7, 4]
+    for interval in intervals { _ = send("ann{interval}", come_back) }
+    replies = simulate(only: [], () => tasks.map(intervals, interval => {
+      send("ann{interval}", "transpose 4 {interval}")
+    }))
+
+    expect replies.all(reply => reply.starts_with("Lane 4 is"))
+    expect lengths("ann", 4) == [584, 464, 390]
+  })
+}
+
+test "a pipe that's raised just as someone else transposes its lane is left alone" {
+  with_server(() => {
+    _ = ann_raises_a_pipe()
+    _ = join("bob")
+    lines: List<(Text, Text)> = [("bob", "pipe 3:9 C4"), ("ann", "transpose 3 12")]
+    replies = simulate(only: [], () => tasks.map(lines, ((name, line)) => send(name, line)))
+    expect lengths("ann", 3) == [if replies[1].starts_with("! ") { 780 } else { 390 }, 656]
+  })
+}
+
+test "a listener hears each chord in one key, which is the one that the news last gave" {
+  with_server(() => {
+    _ = ann_raises_a_chord("visit ann")
+    _ = send("ann", "gusts 4 {"b".repeat(32)}")
+    for line in ["visit ann", "listen"] { _ = send("bob", line) }
+    set_disk_fault(:slow(700ms))  // Beats go by during each save.
+    _ = write_bytes("ann", "transpose 4 2\ntranspose 4 -2\n".repeat(3), 10ms)
+
+    heard = hear("bob", 64)
+    expect heard.count(line => line.starts_with("* ")) == 6
+    var is_in_d = false
+    for line in heard {
+      match line {
+        "* Lane 4 is 2 semitones higher." => is_in_d = true
+        "* Lane 4 is 2 semitones lower." => is_in_d = false
+        _ if is_in_d => expect line.ends_with("| D4 4:1, F#4 4:9, A4 4:17")
+        else => expect line.ends_with("| C4 4:1, E4 4:9, G4 4:17")
+      }
+    }
+  })
+}
+
 // ## Against a plain model
 
 type Player = ann | bob | cy  // Each is both a name, and a connection that may ask for any name.

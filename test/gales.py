@@ -20,6 +20,13 @@ with Server():
     score = keeper.ask("score")[3:]
     assert [int(line[:2]) for line in score] == list(range(1, BEATS + 1))
     assert all(line.count(":") == 20 * LANES for line in score)
+
+    # A full lane is transposed, and each of those 20 pipes sings on every beat.
+    for interval in [-1, 1]:
+        reply = keeper.ask(f"transpose 2 {interval}")
+        assert [line.split()[0] for line in reply[1:]] == [f"2:{n}" for n in range(1, STEPS + 1)]
+        assert sum(line.endswith(" 30 31 32.") for line in reply) == 20
+    score = keeper.ask("score")[3:]
     listen_beside_a_hog(score, f"visit {KEEPER}")
 
 play_beside_a_busy_crowd(come_back, f"visit {KEEPER}", "look")
