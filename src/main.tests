@@ -10,6 +10,7 @@ import ./building { Order }
 import ./command { typed }
 import ./moor { at, Moor, Work }
 import ./name { Name }
+import ./note { Interval }
 import ./pipe { Pipe }
 import ./score { labels_in, modeled_labels }
 import ./square { Lane, Square }
@@ -1056,6 +1057,7 @@ type Action =
   | ask_for(Player, name: Player)
   | show_key(Player, name: Player, key_of: Player)
   | give(Player, Site, Order)
+  | transpose(Player, lane_of: Site, Interval)
   | found(Player)
   | visit(Player, keeper: Player?)
   | set_gusts(Player, Wind)
@@ -1133,6 +1135,35 @@ fn Model.obey(edit self, player: Player, place: Square, order: Order) -> Bool {
   true
 }
 
+// Counts semitones from the A that's nearly 390 mm long. A cap moves every note by an octave, so it
+// makes no difference to the lengths.
+fn modeled_recut(tower: Pipe, interval: Interval) -> Pipe? {
+  length_of_a = 343_000.0 / (2.0 * 440.0)
+  semitones = (12.0 * (length_of_a / F64(tower.length)).log2()).round() + F64(interval)
+  length = try (length_of_a / 2.0.pow(semitones / 12.0)).round().to_int(100, 4_000)
+  Pipe { ..tower, length }
+}
+
+// Returns whether the transposition should be accepted.
+fn Model.transpose(edit self, player: Player, lane: Lane, interval: Interval) -> Bool {
+  name = @joined_as.get(player) else return false
+  keeper: Player? = @visiting.get(player)
+  if not @is_welcome(keeper, name.name) { return false }
+  var recut = Map<Square, Work>()
+  for place, work in @moors[keeper].works {
+    if place.lane == lane and work.structure is :tower(tower) {
+      if work.builder != name.name and not @is_ruin(keeper, work) { return false }
+      cut = modeled_recut(tower, interval) else return false
+      recut[place] = Work { ..work, structure: :tower(cut) }
+    }
+  }
+
+  if recut.is_empty() { return false }
+  for place, work in recut { @moors[keeper].works[place] = work }
+  @note_activity(name)
+  true
+}
+
 // Returns the player's name if they're on the moor that they keep.
 fn Model.keeper_at_home(self, player: Player) -> Player? {
   name = try @joined_as.get(player)
@@ -1172,6 +1203,12 @@ fn Model.play(edit self, action: Action) {
       reply = send(player.name, typed(site.square(), order))
       is_accepted = @obey(player, site.square(), order)
       expect reply.starts_with(if is_accepted { "{site.square().name()} " } else { "! " })
+    }
+    :transpose(player, site, interval) => {
+      lane = site.square().lane
+      reply = send(player.name, "transpose {lane} {interval}")
+      is_accepted = @transpose(player, lane, interval)
+      expect reply.starts_with(if is_accepted { "Lane {lane} is {interval.abs()} " } else { "! " })
     }
     :found(player) => {
       reply = send(player.name, "found")
@@ -1320,6 +1357,8 @@ test "only an accepted join or change keeps works from ruin, and a power cut doe
     :show_key(:cy, :ann, :ann),
     :give(:ann, :tail, :set_cap(false)),
     :give(:ann, :beside, :remove),
+    :transpose(:ann, :tail, 1),
+    :transpose(:ann, :beside, 1),
     :show_key(:cy, :ann, :bob),
     :ask_for(:cy, :ann),
     :found(:ann),

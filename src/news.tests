@@ -41,3 +41,20 @@ test "a keeper is told the new song of every pipe that new gusts have changed, a
     expect song_in(lines[1 + index]) == new_songs.get(place)
   }
 }
+
+test "a builder who transposes is told the song of each pipe in the lane, in order of step" (
+  seed: u64,
+  lane: Lane,
+) {
+  after = scattered_moor(seed)
+  songs = modeled_songs(after)
+  pipes = after.works.keys()
+    .sorted()
+    .filter(place => place.lane == lane and after.works[place].structure is :tower(_))
+  lines = report_transposition(after, lane, -1).lines()
+  expect lines[0] == "Lane {lane} is 1 semitone lower." and lines.size == 1 + pipes.size
+  for index, place in pipes {
+    expect lines[1 + index].starts_with("{place.name()} ")
+    expect song_in(lines[1 + index]) == songs.get(place)
+  }
+}
