@@ -14,6 +14,7 @@ import ./talk
 
 // Nothing changes a moor or takes a name except by way of the two functions that claim who may.
 claim never uses state.State.build except [talk.handle_connection]
+claim never uses state.State.transpose except [talk.handle_connection]
 claim never uses state.State.found except [talk.handle_connection]
 claim never uses state.State.decree except [talk.handle_connection]
 claim never uses state.State.add_builder except [joining.sign_up]

@@ -132,17 +132,6 @@ pub fn Moor.pipe_at(self, place: Square) -> Pipe? {
   pipe
 }
 
-// The squares of a lane that have pipes, in order of step.
-pub fn Moor.pipes_in(self, lane: Lane) -> List<Square> {
-  var places = List<Square>()
-  for step in 1..=square.steps {
-    place = Square { lane, step }
-    if @pipe_at(place) is not none { places.push(place) }
-  }
-
-  places
-}
-
 pub fn Moor.sound_at(self, place: Square, beat: Beat) -> Sound? {
   // **Enough wind.** A square sounds exactly when it has a pipe, a gust is crossing it, and enough
   // of that gust is left. It sounds what that pipe does in that wind.

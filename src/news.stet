@@ -38,6 +38,12 @@ pub fn News.record(edit self, take change: Change) {
   if @latest.size > max_kept { _ = @latest.remove(0) }
 }
 
+// Whether this is the `earlier` news, with just `change` recorded since.
+pub spec fn News.follows(self, earlier: News, change: Change) -> Bool {
+  kept = if earlier.latest.size < 8 { earlier.latest } else { earlier.latest[1..] }
+  @count == earlier.count + 1 and @latest == kept + [change]
+}
+
 // Returns the lines for a listener who has been told of the first `known` changes.
 pub fn News.since(self, known: Size) -> Text {
   require known <= @count
@@ -80,7 +86,9 @@ fn new_gusts(lane: Lane, pattern: Pattern) -> Text {
 // The reply to a builder who transposed a lane, which gives every pipe's song, changed or not.
 pub fn report_transposition(after: Moor, lane: Lane, interval: Interval) -> Text {
   var text = new_key(lane, interval)
-  for place in after.pipes_in(lane) {
+  for step in 1..=square.steps {
+    place = Square { lane, step }
+    if after.pipe_at(place) is none { continue }
     text.add("\n{place.name()} {wording.song(after.song(place))}.")
   }
 

@@ -2,7 +2,8 @@
 // this code.
 part of state
 
-// Every way in which a command consults the State. Add a case for each new one.
+// Every way in which a command consults the State, apart from `transpose` below. Add a case for
+// each new one.
 pub type Question =
   | moor(Venue)
   | weather_of(Venue)
@@ -84,5 +85,54 @@ pub fn no_answer_depends_on_a_key(
   before = answer(state, question)
   state.builders.put(name, Builder { ..builder, key_hash: other_hash })
   after = answer(state, question)
+  proof_only(before == after)
+}
+
+fn transposition_answer(
+  state: State,
+  venue: Venue,
+  builder: Name,
+  lane: Lane,
+  interval: Interval,
+  now: Moment,
+) -> Answer fails nothing {
+  var draft = copy state
+
+  // allow(lost-edit): It's tried on a copy, and only its answer is kept.
+  draft.transpose(venue, builder, lane, interval, now) catch refusal { return :refused(refusal) }
+  changed(draft, venue)
+}
+
+// The same for `transpose`, which is too much to prove along with the rest.
+pub fn no_transposition_depends_on_a_key(
+  edit state: State,
+  venue: Venue,
+  asker: Name,
+  lane: Lane,
+  interval: Interval,
+  now: Moment,
+  name: Name,
+  other_hash: KeyHash,
+) -> ProofOnly<Bool> fails nothing {
+  claim result
+
+  builder = state.builders.get(name) else return proof_only(true)
+  before = transposition_answer(state, venue, asker, lane, interval, now)
+  state.builders.put(name, Builder { ..builder, key_hash: other_hash })
+  after = transposition_answer(state, venue, asker, lane, interval, now)
+  prove every place: Square {
+    state.work_at(venue, place) == (old state).work_at(venue, place)
+  }
+
+  prove every work: Work {
+    state.is_abandoned(venue, work, now) == (old state).is_abandoned(venue, work, now)
+  }
+
+  prove state.may_transpose(venue, asker, lane, interval, now)
+    == (old state).may_transpose(venue, asker, lane, interval, now)
+  prove (before is :refused(_)) == (after is :refused(_))
+  prove if before is :changed(_, a) and after is :changed(_, b) { a == b }
+  prove if before is :changed(a, _) and after is :changed(b, _) { a == b }
+  prove if before is :refused(a) and after is :refused(b) { a == b }
   proof_only(before == after)
 }

@@ -268,6 +268,11 @@ pub fn State.news_of(self, venue: Venue) -> News {
 }
 
 fn State.announce(edit self, venue: Venue, take change: Change) {
+  claim @news_of(venue).follows((old self).news_of(venue), old change)
+  claim every elsewhere: Venue {
+    elsewhere == venue or @news_of(elsewhere) == (old self).news_of(elsewhere)
+  }
+
   var told = copy @news_of(venue)
   told.record(change)
   match venue {

@@ -49,6 +49,7 @@ type Session {
 pub fn handle_connection(edit connection: listener.Connection, beat: Metronome) {
   // **Identity.** A connection only builds under a name that it was given, or showed the key to.
   claim before state.State.build(_, _, builder, _, _, _) { has_joined_as(builder) }
+  claim before state.State.transpose(_, _, builder, _, _, _) { has_joined_as(builder) }
   claim before state.State.found(_, keeper, _) { has_joined_as(keeper) }
   claim before state.State.decree(_, _, keeper, _, _) { has_joined_as(keeper) }
 
@@ -146,7 +147,12 @@ fn Session.run(edit self, request: Command) -> Text {
 
   claim if succeeds and request is :build(_, _) { state.State.build returned _ }
 
-  // The same goes for a keeper's decree, and for founding.
+  // The same goes for a transposition, a keeper's decree, and founding.
+  claim before state.State.transpose(_, venue, builder, lane, interval, _) {
+    request == :transpose(lane, interval) and builder == old @builder and venue == old @venue
+  }
+
+  claim if succeeds and request is :transpose(_, _) { state.State.transpose returned _ }
   claim before state.State.decree(_, venue, keeper, given, _) {
     request == :decree(given) and keeper == old @builder and venue == old @venue
   }
