@@ -56,10 +56,16 @@ pub fn handle_connection(edit connection: listener.Connection, beat: Metronome) 
   // Nothing is saved while an earlier reply, which may hold a key, has yet to go out.
   claim before saved_state.Database.change { has_sent_every_reply() }
 
+  // Once `score` is read, the next thing sent is its heading.
+  claim before listener.Connection.send(_, bytes) {
+    has_begun_every_score() or bytes == score.heading + "\n"
+  }
+
   var session = Session { source: connection.source(), beat }
   connection.send("{greeting}\n")
   while not session.is_over {
     invariant if session.builder is some(builder) { has_joined_as(builder) }
+    invariant has_begun_every_score()
 
     connection.send(session.running_score())
     send_passage(edit connection, session.unsent.take())
@@ -90,6 +96,10 @@ spec fn has_joined_as(builder: Name) -> Bool {
 
 spec fn has_sent_every_reply() -> Bool {
   after listener.Connection.send returned _ { listener.Connection.flush returned _ }
+}
+
+spec fn has_begun_every_score() -> Bool {
+  after command.parse returned some(:score) { listener.Connection.send called }
 }
 
 fn Session.is_beat_due(self) -> Bool { @listener?.is_behind(@beat.elapsed()) else false }
@@ -160,6 +170,11 @@ fn Session.run(edit self, request: Command) -> Text {
   claim if succeeds and request is :decree(_) { state.State.decree returned _ }
   claim before state.State.found(_, keeper, _) { request is :found and keeper == old @builder }
   claim if succeeds and request is :found { state.State.found returned _ }
+
+  // `score` replies with its heading, and the whole cycle is left to follow that.
+  claim if request is :score {
+    succeeds and result == score.heading and @unsent?.next == 0 and @unsent?.end == 32
+  }
 
   // A connection moves only when it asks to, and isn't refused.
   claim match request {
