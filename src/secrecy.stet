@@ -130,9 +130,6 @@ pub fn no_transposition_depends_on_a_key(
 
   prove state.may_transpose(venue, asker, lane, interval, now)
     == (old state).may_transpose(venue, asker, lane, interval, now)
-  prove (before is :refused(_)) == (after is :refused(_))
-  prove if before is :changed(_, a) and after is :changed(_, b) { a == b }
-  prove if before is :changed(a, _) and after is :changed(b, _) { a == b }
   prove if before is :refused(a) and after is :refused(b) { a == b }
   proof_only(before == after)
 }

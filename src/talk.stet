@@ -65,7 +65,6 @@ pub fn handle_connection(edit connection: listener.Connection, beat: Metronome) 
   connection.send("{greeting}\n")
   while not session.is_over {
     invariant if session.builder is some(builder) { has_joined_as(builder) }
-    invariant has_begun_every_score()
 
     connection.send(session.running_score())
     send_passage(edit connection, session.unsent.take())

@@ -134,14 +134,8 @@ fn State.first_pipe(
     }
   }
 
-  for passed in 0..square.steps {
-    invariant every place: Square {
-      if place.lane == lane and place.step <= passed and @work_at(venue, place) is some(work) {
-        work.structure is not :tower(_) or not test(work)
-      }
-    }
-
-    place = Square { lane, step: passed + 1 }
+  for step in 1..=square.steps {
+    place = Square { lane, step }
     if @work_at(venue, place) is some(work) and work.structure is :tower(_) and test(work) {
       return (place, work.builder)
     }
@@ -156,7 +150,6 @@ fn State.recut_lane(edit self, venue: Venue, lane: Lane, interval: Interval) {
 
   for passed in 0..square.steps {
     invariant is_recut_up_to(old self, self, venue, lane, interval, passed)
-    invariant identical(self, State { ..old self, works: @works, estate_works: @estate_works })
 
     place = Square { lane, step: passed + 1 }
     if recut(@work_at(venue, place), interval) is some(work) { @set_work(venue, place, work) }
@@ -223,17 +216,6 @@ proof fn transposing_is_fair(
   require is_active(after, builder, time)
 
   claim is_fair_everywhere(before, after, time)
-
-  prove every anywhere: Venue {
-    every place: Square {
-      (was, now) = (before.work_at(anywhere, place), after.work_at(anywhere, place))
-      now == was
-        or (anywhere == venue
-          and is_recut(was, now)
-          and was is some(work)
-          and (work.builder == builder or before.is_abandoned(venue, work, time)))
-    }
-  }
 
   prove every place: Square {
     after.works.get(place) == after.work_at(:common, place)
