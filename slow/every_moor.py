@@ -50,7 +50,8 @@ with Server():
 
 visit = f"visit {name(500)}"
 play_beside_a_busy_crowd(come_backs[500], visit, "moors")
-for lines in ["moors", "listen\nscore", "uncap 1:1\ncap 1:1", "gusts 1 s\ngusts 1 G"]:
+changes = ["uncap 1:1\ncap 1:1", "gusts 1 s\ngusts 1 G", "transpose 2 -1\ntranspose 2 1"]
+for lines in ["moors", "listen\nscore", *changes]:
     print(f"a crowd floods the server with {lines.split()[0]}", flush=True)
     flood = f"{come_backs[500]}\n{visit}\n" + f"{lines}\n" * 500
     play_beside_a_crowd(come_backs[500], visit, flood, memory="128M")
