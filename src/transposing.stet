@@ -134,8 +134,15 @@ fn State.first_pipe(
     }
   }
 
-  for step in 1..=square.steps {
-    place = Square { lane, step }
+  for passed in 0..square.steps {
+    // No earlier pipe passed. The proof takes far longer if it has to find this for itself.
+    invariant every place: Square {
+      if place.lane == lane and place.step <= passed and @work_at(venue, place) is some(work) {
+        work.structure is not :tower(_) or not test(work)
+      }
+    }
+
+    place = Square { lane, step: passed + 1 }
     if @work_at(venue, place) is some(work) and work.structure is :tower(_) and test(work) {
       return (place, work.builder)
     }
