@@ -64,6 +64,28 @@ test "a client that opens with something else is closed, but a later slip is for
   })
 }
 
+const byte_order_mark: List<u8> = [239, 187, 191]
+const telnet_options: List<u8> = [255, 251, 31, 255, 253, 3]
+
+test "a client that opens with a byte order mark or telnet's options gets the help" {
+  lead: List<u8> = each(byte_order_mark, telnet_options, concat([telnet_options, "\r\n"]))
+  with_server(() => {
+    expect write_bytes("ann", concat([lead, "help\n"]), 1s).bytes()
+      == "{greeting}{command.help()}\n"
+  })
+}
+
+test "telnet's options don't excuse a first line that isn't a command" {
+  rest = each("dance\n", "\ndance\n", "POST / HTTP/1.1\r\nHost: a\r\n\r\n")
+  with_server(() => {
+    reply = write_bytes("stranger", concat([telnet_options, rest, "join ann\n"]), 1s)
+    expect reply.bytes()
+      == "{greeting}! That isn't a command. Connect again, and begin with help.\n"
+    expect reply.is_closed()
+    _ = join("ann")
+  })
+}
+
 test "a shutdown doesn't wait for an idle player or a listener" {
   with_server(() => {
     _ = join("ann")
