@@ -86,6 +86,61 @@ test "telnet's options don't excuse a first line that isn't a command" {
   })
 }
 
+type TelnetVerb = u8 where 251 <= it <= 254
+type TelnetOption = u8 where it != 10 and it != 13
+
+// What a client may send that its player didn't type.
+type Untyped = mark | option(TelnetVerb, TelnetOption)
+type UntypedRun = List<Untyped> where it.size <= 80
+
+fn bytes_of(run: [Untyped]) -> List<u8> {
+  var bytes = List<u8>()
+  for untyped in run {
+    match untyped {
+      :mark => bytes.extend(byte_order_mark)
+      :option(verb, option) => bytes.extend([255, verb, option])
+    }
+  }
+
+  bytes
+}
+
+test "whatever marks and options begin its lines, a client gets the same replies" (
+  runs: [UntypedRun; 5],
+) {
+  lines: List<Text> = ["\r\n", "weather\n", " \n", "dance\n", " look 1\r\n"]
+  var sent = List<u8>()
+  for index, line in lines { sent.append(concat([bytes_of(runs[index]), line])) }
+  with_server(() => {
+    expect write_bytes("telnet", sent, 1s).bytes() == write_bytes("nc", lines.join(""), 1s).bytes()
+  })
+}
+
+test "only whole marks and options are ignored, and only at the start of a line" {
+  lead: List<u8> = each(
+    [255, 250, 31],
+    [255, 255, 31],
+    [255, 251, 13],
+    [255, 251],
+    [239, 187],
+    [' ', 239, 187, 191],
+  )
+  with_server(() => {
+    _ = send("ann", "hush")
+    expect write_bytes("ann", concat([lead, "hush\n"]), 1s).bytes()
+      == "! That isn't a command. Type help for a list.\n"
+  })
+}
+
+test "marks and options count toward a line's 256 bytes" {
+  lead = bytes_of(List.filled(84, each(Untyped.mark, Untyped.option(254, ' '))))
+  with_server(() => {
+    expect write_bytes("ann", concat([lead, "hush\n"]), 1s).bytes() == "{greeting}Hushed.\n"
+    expect write_bytes("ann", concat([lead, "hush \n"]), 1s).bytes()
+      == "! That line is too long. Goodbye.\n"
+  })
+}
+
 test "a shutdown doesn't wait for an idle player or a listener" {
   with_server(() => {
     _ = join("ann")
