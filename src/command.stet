@@ -65,6 +65,21 @@ pub fn help() -> Text {
   "{introduction}\n{verbs.join("\n")}"
 }
 
+// Drops the byte order marks and telnet options that a client may send ahead of what was typed.
+pub fn typed_part(line: [u8]) -> [u8] {
+  var start = 0
+  while starts_with_mark_or_option(line[start..]) { start += 3 }
+  line[start..]
+}
+
+fn starts_with_mark_or_option(bytes: [u8]) -> Bool {
+  match bytes {
+    [239, 187, 191, ..] => true
+    [255, 251..=254, option, ..] => option is not '\n' | '\r'
+    else => false
+  }
+}
+
 // Returns none if the line doesn't begin with a command's name, and is refused if the rest of it is
 // wrong. Capitals make no difference.
 pub fn parse(line: [u8]) -> Command? fails Refusal {

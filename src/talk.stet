@@ -75,8 +75,9 @@ pub fn handle_connection(edit connection: listener.Connection, beat: Metronome) 
     connection.mark_idle()  // A shutdown doesn't wait for a connection that is between requests.
     line = connection.read_line_or(max_line_size, metronome.new_beat, () => session.is_beat_due())
       else continue
-    if line.trim().is_empty() { continue }
-    connection.send("{session.respond(line)}\n")
+    typed = command.typed_part(line)
+    if typed.trim().is_empty() { continue }
+    connection.send("{session.respond(typed)}\n")
     send_passage(edit connection, session.unsent.take())
   }
 }
