@@ -263,6 +263,25 @@ test "a name that can't be saved isn't taken" {
   })
 }
 
+const keep_in_case = "! That may or may not have been saved. Keep this line, in case it was:"
+
+test "a name that may have been saved comes with its key, but isn't given to the connection" {
+  with_server(() => {
+    _ = join("bob")
+    set_disk_fault(:error)
+    reply = send("eve", "join eve").lines()
+    expect reply[0] == keep_in_case
+    expect reply.size == 2 and reply[1].starts_with("  join eve ")
+    expect send("eve", "pipe 5:2 C4") == not_joined
+
+    scenarios.kill()
+    set_disk_fault(:ok)
+    start([])
+    expect send("later", reply[1]) == "Welcome back, eve."
+      or send("anew", "join eve").starts_with("Welcome, eve.")
+  })
+}
+
 // ## Building
 
 fn first_line(connection: Str, line: Str) -> Text { send(connection, line).cut('\n').0 }
