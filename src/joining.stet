@@ -1,5 +1,6 @@
 // Gives a new builder a key, and recognizes it later. Only the key's hash is saved.
 import codec
+import error
 import sha256
 import server/rate
 import ./name { Name }
@@ -22,6 +23,9 @@ pub fn sign_up(name: Name, source: u64) -> Text {
   claim if succeeds {
     any Random.bytes(size) returned secret { size == 16 and result == codec.hex(secret) }
   }
+
+  // A failure to save, which has no key in it, only comes back if the name wasn't taken.
+  claim if fails error.Error(failure) { failure.had_no_effect() }
 
   if not rate.spend(new_names, "{source}", 1) {
     fail Refusal { reason: "Your address has asked for too many names. Try again in an hour." }

@@ -206,17 +206,42 @@ test "neither part of a key nor its saved hash gets a name back" {
   })
 }
 
+// Whatever `join ann` was told, the name is either still free, or hers by a key in that reply.
+fn expect_key_if_taken(reply: Str) {
+  is_taken = not send("rival", "join ann").starts_with("Welcome, ann.")
+  if reply.starts_with("Welcome, ann.") { expect is_taken }
+  if reply.contains("nothing has changed") { expect not is_taken and reply.lines().size == 1 }
+  if is_taken and reply.lines().last() is some(come_back) {
+    expect send("later", come_back) == "Welcome back, ann."
+  }
+}
+
 // This runs many times, with a crash, a power loss or a bad disk at each write and sync in turn.
-test "whatever fails, a key that was given out works" {
+test "whatever fails, a reply to a join that took the name has a key that works" {
   with_server(() => {
     _ = join("bob")
-    reply = simulate(() => send("ann", "join ann"))
+    expect_key_if_taken(simulate(() => send("ann", "join ann")))
+  })
+}
 
-    if reply.starts_with("Welcome, ann.") {
-      expect send("later", reply.lines()[1]) == "Welcome back, ann."
-    } else if reply.contains("nothing has changed") {
-      expect send("later", "join ann").starts_with("Welcome, ann.")
+test "a reply has the key even if the server ends while its disk is still failing" {
+  fault: scenarios.DiskFault = each(:full, :error, :slow(8s))
+  ending = each("kill", "power loss", "stop")
+  with_server(() => {
+    _ = join("bob")
+    set_disk_fault(fault)
+    var reply = write_bytes("ann", "join ann\n", 1s).bytes()
+    match ending {
+      "kill" => scenarios.kill()
+      "power loss" => power_loss()
+      else => send_sigterm()
     }
+
+    reply.append(write_bytes("ann", "", 1s).bytes())
+    set_disk_fault(:ok)
+    start([])
+    text = reply.utf8_lossy().replace("! The server is stopping. Goodbye.\n", "")
+    expect_key_if_taken(text.trim_prefix(greeting))
   })
 }
 
