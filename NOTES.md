@@ -18,6 +18,7 @@ Rules 1 to 6 hold on every moor, under any weather.
 9. Only I and my present guests can change my moor, only I can change its wind, its guests and my things there, and a crash loses none of it.
 10. A transposition happens whole or not at all, even across a crash, and no listener hears half of one.
 11. Going up and then down by the same amount brings back every pipe that was cut to a note.
+12. Any reply to a `join` that may have taken a new name gives me its key.
 
 ## Other rules
 - A change, to a square or to the wind, is heard from the next beat, as if it had always been there, even by gusts that are partway across. `why` explains the moor as it stands now.
@@ -31,6 +32,7 @@ Rules 1 to 6 hold on every moor, under any weather.
 - A ruin goes on sounding, and `moors` counts it. It stops being one once its builder is both active in the past week and free to build on that moor. On a founded moor, `look` says that the keeper or a guest may remove it.
 - A builder's week runs from the latest date at which they were active, even if the server's clock has since been set back. So a date that was wrongly far ahead protects their works until a week after it.
 - A name is 1 to 16 letters, digits or dashes, and is never freed. Its key is shown once, and can't be recovered. An address may ask for 60 new names an hour, and there's room for 100,000.
+- If a new name may or may not have been saved, the reply says so and gives the line to come back with, and the connection's name stays as it was. A join that certainly wasn't saved shows no key.
 - Each reply is sent before the next line is carried out, even in a paste. So a builder's key goes out before anything is built under it.
 - Alphabetical order puts dashes before digits, and digits before letters.
 - Capitals make no difference, so `g` in a pattern is a gale, and blank lines are ignored. A refusal begins with `!`, and news with `*`.

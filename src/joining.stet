@@ -10,6 +10,9 @@ import ./state { State, database }
 const key_bytes = 16
 const new_names = rate.Rate { name: "new names", n: 60, per: 1h }
 
+// The name may or may not have been saved, and if it was, this is its key.
+pub data Unconfirmed { name: Name, key: Text }
+
 // Returns the new builder's key. `source` stands for the address that's asking.
 pub fn sign_up(name: Name, source: u64) -> Text {
   // A name is only given out once it has been added, with the hash of the key that's returned.
@@ -33,7 +36,12 @@ pub fn sign_up(name: Name, source: u64) -> Text {
 
   key = codec.hex(Random.bytes(key_bytes))
   key_hash = sha256.sha256(key.bytes)
-  state.change((draft, now) => draft.add_builder(name, key_hash, now))
+  state.change((draft, now) => draft.add_builder(name, key_hash, now)) catch error.Error(failure) {
+    if failure.had_no_effect() { fail failure }
+    Log.line("can't save a change: {failure}")
+    fail Unconfirmed { name, key }
+  }
+
   key
 }
 

@@ -293,17 +293,37 @@ const keep_in_case = "! That may or may not have been saved. Keep this line, in 
 test "a name that may have been saved comes with its key, but isn't given to the connection" {
   with_server(() => {
     _ = join("bob")
+    since = checkpoint()
     set_disk_fault(:error)
     reply = send("eve", "join eve").lines()
     expect reply[0] == keep_in_case
     expect reply.size == 2 and reply[1].starts_with("  join eve ")
     expect send("eve", "pipe 5:2 C4") == not_joined
+    expect since.was_logged("can't save a change")
+    expect since.places_reached(reply[1].trim_prefix("  join eve ")) == []
 
     scenarios.kill()
     set_disk_fault(:ok)
     start([])
     expect send("later", reply[1]) == "Welcome back, eve."
       or send("anew", "join eve").starts_with("Welcome, eve.")
+  })
+}
+
+test "on a failing disk, only a new name gets a key, and a builder keeps the name that they had" {
+  with_server(() => {
+    come_back = join("ann")
+    _ = join("bob")
+    (line, reply): (Text, Text) = each(
+      ("join eve", keep_in_case),
+      ("join ann", "! That name is taken. If it's yours, type: join ann KEY"),
+      (come_back, "! That may or may not have been saved. Check before you try again."),
+    )
+    set_disk_fault(:error, optional: true)
+    expect first_line("bob", line) == reply
+    set_disk_fault(:ok)
+    wait(1m)
+    expect send("bob", "shutter 1:1 50") == "1:1 now has bob's shutter, 50% open."
   })
 }
 

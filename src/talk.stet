@@ -123,6 +123,10 @@ fn Session.respond(edit self, line: [u8]) -> Text {
         @has_sent_command = true
         "! {refusal.reason}"
       }
+      joining.Unconfirmed(unconfirmed) => """
+        ! That may or may not have been saved. Keep this line, in case it was:
+          join {unconfirmed.name} {unconfirmed.key}
+        """
       error.Error(failure) => {
         Log.line("can't save a change: {failure}")
         if failure.had_no_effect() {
