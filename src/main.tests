@@ -1183,6 +1183,44 @@ test "a listener hears each chord in one key, which is the one that the news las
   })
 }
 
+// ## Coming home, and being told what was lost
+
+// Returns the replies to what dee pastes.
+fn dee_pastes(connection: Str) -> List<Text> {
+  lines: List<Text> = ["found", "gusts 5 b", "pipe 5:1 C4"]
+  replies = lines.map(line => send(connection, line))
+  expect replies.all(reply => not reply.starts_with("! ") and not reply.contains("Before"))
+  replies
+}
+
+test "a keeper who pastes their founding again goes home, and is told of all that she replaces" {
+  with_server(() => {
+    _ = join("cy")
+    come_back = join("dee")
+    expect not send("dee", "pipe 5:1 D4").contains("Before")
+    _ = dee_pastes("dee")
+    _ = send("again", come_back)
+    expect dee_pastes("again")[0] == "You're on dee's moor."
+    expect lengths("visitor", 5) == [584] and send("visitor", "moors") == "dee 1"
+    _ = send("again", "invite cy")
+    expect send("again", "found") == "You're on dee's moor. Guests: cy."
+    expect send("again", "weather").contains("lane 5  b{".".repeat(31)}\n")
+
+    expect send("again", "pipe 5:1 E4") == """
+      5:1 now has dee's open pipe of 520 mm, lowest note E4 (329.8 Hz).
+      It sings E4 on beat 1.
+      Before, 5:1 on dee's moor had dee's open pipe of 656 mm, lowest note C4 (261.4 Hz).
+      """
+    expect not send("again", "cap 5:1").contains("Before")
+    _ = send("again", "visit")
+    expect send("again", "shutter 5:1 70").ends_with(
+      "\nBefore, 5:1 on the common had dee's open pipe of 584 mm, lowest note D4 (293.7 Hz)."
+    )
+    expect send("again", "remove 5:1")
+      == "5:1 is now bare.\nBefore, 5:1 on the common had dee's shutter, 70% open."
+  })
+}
+
 // ## Against a plain model
 
 type Player = ann | bob | cy  // Each is both a name, and a connection that may ask for any name.
