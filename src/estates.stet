@@ -8,9 +8,11 @@ const max_guests = 16
 data Estate { weather: Weather, guests: Set<Name> = Set() }
 
 pub fn State.found(edit self, keeper: Name, now: Moment) {
-  // A builder gets a moor exactly when they have none and there's room.
-  claim succeeds == (not (old @estates).has(keeper) and (old @estates).size() < 1_000)
-  claim if succeeds { @estates.get(keeper) == Estate { weather: weather.common } }
+  // A keeper is never refused, and keeps their moor as it is. Anyone else gets one if there's room.
+  claim succeeds == ((old @estates).has(keeper) or (old @estates).size() < 1_000)
+  claim if succeeds {
+    @estates.get(keeper) == ((old @estates).get(keeper) else Estate { weather: weather.common })
+  }
 
   // Founding touches no other moor, and raises nothing. It renews only the keeper's week.
   claim @estates.differs_only_at(old @estates, keeper)

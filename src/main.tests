@@ -18,6 +18,7 @@ import ./venue { Venue }
 import ./view
 import ./weather
 import ./why
+import ./wording
 
 with scenarios
 
@@ -1314,6 +1315,20 @@ fn Model.obey(edit self, player: Player, place: Square, order: Order) -> Bool {
   true
 }
 
+// Begins a new line for each work, on any moor, that no longer stands as it did.
+fn Model.losses_since(self, earlier: Map<Player?, Moor>) -> List<Text> {
+  var losses = List<Text>()
+  for keeper, built in earlier {
+    title = if keeper is some(host) { "{host.name}'s moor" } else { "the common" }
+    for place, work in built.works {
+      if @moors[keeper].works.get(place) == work { continue }
+      losses.push("\nBefore, {place.name()} on {title} had {wording.description(work)}.")
+    }
+  }
+
+  losses
+}
+
 // Counts semitones from the A that's nearly 390 mm long. A cap moves every note by an octave, so it
 // makes no difference to the lengths.
 fn modeled_recut(tower: Pipe, interval: Interval) -> Pipe? {
@@ -1380,8 +1395,11 @@ fn Model.play(edit self, action: Action) {
     }
     :give(player, site, order) => {
       reply = send(player.name, typed(site.square(), order))
+      earlier = copy @moors
       is_accepted = @obey(player, site.square(), order)
       expect reply.starts_with(if is_accepted { "{site.square().name()} " } else { "! " })
+      losses: List<Text> = if order is :set_cap(_) { [] } else { @losses_since(earlier) }
+      expect reply.count("Before") == losses.size and reply.ends_with(losses.join(""))
     }
     :transpose(player, site, interval) => {
       lane = site.square().lane
@@ -1391,14 +1409,11 @@ fn Model.play(edit self, action: Action) {
     }
     :found(player) => {
       reply = send(player.name, "found")
-      if @joined_as.get(player) is some(name) and not @moors.has(name) {
-        @moors[name] = Moor {}
-        @visiting[player] = name
-        @note_activity(name)
-        expect reply == @arrival(name)
-      } else {
-        expect_refusal(reply)
-      }
+      name = @joined_as.get(player) else return expect_refusal(reply)
+      if not @moors.has(name) { @moors[name] = Moor {} }
+      @visiting[player] = name
+      @note_activity(name)
+      expect reply == @arrival(name)
     }
     :visit(player, keeper) => {
       reply = send(player.name, visit_line(keeper))
