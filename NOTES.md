@@ -19,10 +19,12 @@ Rules 1 to 6 hold on every moor, under any weather.
 10. A transposition happens whole or not at all, even across a crash, and no listener hears half of one.
 11. Going up and then down by the same amount brings back every pipe that was cut to a note.
 12. Any reply to a `join` that may have taken a new name gives me its key.
+13. Whenever I replace or remove something, I'm told what it was and on which moor.
 
 ## Other rules
 - A change, to a square or to the wind, is heard from the next beat, as if it had always been there, even by gusts that are partway across. `why` explains the moor as it stands now.
 - `pipe` or `shutter` on your own square replaces what's there. A tower takes wind even when its pipe is silent.
+- When `pipe`, `shutter` or `remove` changes a square that had something on it, the reply ends with a line such as "Before, 5:1 on the common had dee's shutter, 70% open." There's none for `cap`, `uncap` or `transpose`, for raising just what was there, or in the news. Nor is there one if the change may or may not have been saved.
 - A ruin that's transposed is still its builder's, and still a ruin. Other builders' shutters never stop a transposition. If a lane has both a note that would be out of range and someone else's protected pipe, the refusal names the note's square.
 - A pitch is named by the nearest note, and in full descriptions is called sharp or flat if it's 10 cents off or more.
 - All listeners, on all moors, share one beat, which starts again from 1 when the server does. One who falls more than a cycle behind is told so, and skips to the present.

@@ -21,12 +21,11 @@ pub fn State.found(edit self, keeper: Name, now: Moment) {
   claim @builders.differs_only_at(old @builders, keeper)
   claim if fails { identical(self, old self) }
 
-  if @estates.has(keeper) {
-    fail Refusal { reason: "You have a moor already. To go there, type: visit {keeper}" }
+  if not @estates.has(keeper) {
+    if @estates.size() >= max_moors { fail Refusal { reason: "There's no room for new moors." } }
+    @estates.insert(keeper, Estate { weather: weather.common })
   }
 
-  if @estates.size() >= max_moors { fail Refusal { reason: "There's no room for new moors." } }
-  @estates.insert(keeper, Estate { weather: weather.common })
   @mark_active(keeper, now)
 }
 

@@ -332,6 +332,11 @@ test "on a failing disk, only a new name gets a key, and a builder keeps the nam
 
 fn first_line(connection: Str, line: Str) -> Text { send(connection, line).cut('\n').0 }
 
+const had_anns_pipe =
+  "Before, 3:5 on the common had ann's open pipe of 780 mm, lowest note A3 (219.9 Hz)."
+
+const anns_pipe_removed = "3:5 is now bare.\n{had_anns_pipe}"
+
 test "a builder raises, caps, replaces and removes" {
   with_server(() => {
     expect send("ann", "pipe 3:5 A3") == "! To build, first take a name: join NAME"
@@ -341,9 +346,10 @@ test "a builder raises, caps, replaces and removes" {
     expect first_line("ann", "cap 3:5")
       == "3:5 now has ann's capped pipe of 780 mm, lowest note A2 (109.9 Hz)."
     expect first_line("ann", "uncap 3:5") == open_pipe
-    expect send("ann", "shutter 3:5 40") == "3:5 now has ann's shutter, 40% open."
+    expect send("ann", "shutter 3:5 40") == "3:5 now has ann's shutter, 40% open.\n{had_anns_pipe}"
     expect send("ann", "cap 3:5") == "! There's no pipe there."
-    expect send("ann", "remove 3:5") == "3:5 is now bare."
+    expect send("ann", "remove 3:5")
+      == "3:5 is now bare.\nBefore, 3:5 on the common had ann's shutter, 40% open."
     expect send("ann", "remove 3:5") == "! There's nothing there."
   })
 }
@@ -371,6 +377,7 @@ test "a builder is told whose songs a change has altered" {
       7:2 now has bob's shutter, 30% open.
       Downwind, ann's open pipe at 7:9 now sings A3 on beats 9 25.
       Downwind, ann's open pipe at 7:20 now never sounds.
+      Before, 7:2 on the common had bob's shutter, 99% open.
       """
   })
 }
@@ -440,7 +447,7 @@ test "a connection that takes a second name gives up the first" {
     expect send("ann", "join cy").starts_with("Welcome, cy.")
     expect send("ann", "remove 3:5") == is_anns
     expect send("ann", come_back) == "Welcome back, ann."
-    expect send("ann", "remove 3:5") == "3:5 is now bare."
+    expect send("ann", "remove 3:5") == anns_pipe_removed
   })
 }
 
@@ -455,7 +462,10 @@ test "a ruin sounds until it's removed, and stops being one if its builder comes
     expect send("bob", "score") == before
     expect send("bob", "look 1").ends_with("a ruin, which anyone may remove")
     expect send("bob", "cap 1:1") == "! That's ann's, but it's a ruin, so you may remove it."
-    expect send("bob", "remove 1:1") == "1:1 is now bare."
+    expect send("bob", "remove 1:1") == """
+      1:1 is now bare.
+      Before, 1:1 on the common had ann's open pipe of 780 mm, lowest note A3 (219.9 Hz).
+      """
 
     expect send("later", come_back) == "Welcome back, ann."
     expect send("bob", "remove 2:1") == "! That's ann's, so you can't change it."
@@ -494,7 +504,7 @@ test "of two who race to take over a ruin, neither removes what the other has bu
       (send(name, "remove 3:5"), send(name, "shutter 3:5 50"))
     }))
 
-    expect replies.count(((removal, _)) => removal == "3:5 is now bare.") == 1
+    expect replies.count(((removal, _)) => removal == anns_pipe_removed) == 1
     builders = names.filter(name => replies.any(((_, raising)) => raising.contains("has {name}'s")))
     expect builders.size == 1
     expect send("visitor", "look 3").ends_with("3:5   {builders[0]}'s shutter, 50% open")
@@ -510,11 +520,11 @@ test "whatever fails, a pipe that was confirmed is still standing" {
     expect send("later", come_back) == "Welcome back, ann."
     removal = send("later", "remove 3:5")
     if reply.starts_with("3:5 now has") {
-      expect removal == "3:5 is now bare."
+      expect removal == anns_pipe_removed
     } else if reply.contains("nothing has changed") {
       expect removal == "! There's nothing there."
     } else {
-      expect removal is "3:5 is now bare." | "! There's nothing there."
+      expect removal == anns_pipe_removed or removal == "! There's nothing there."
     }
   })
 }
@@ -705,7 +715,7 @@ fn ann_founds_a_moor() {
   expect send("ann", "found") == "You're on ann's moor."
   expect tune("ann") == []
   expect send("ann", "pipe 1:3 C4").ends_with("\nIt sings C4 on beats 3 19.")
-  expect send("ann", "found") == "! You have a moor already. To go there, type: visit ann"
+  expect send("ann", "found") == "You're on ann's moor."
   expect tune("ann") == ["3 C4 1:3", "19 C4 1:3"]
   expect tune("bob") == ["1 D4 1:1", "17 D4 1:1"]
 }
@@ -811,7 +821,10 @@ fn eight_days_pass() {
   start([])
   hang_up("cy")
   come_back_with_old_key("cy")
-  expect send("cy", "remove 1:1") == "1:1 is now bare."
+  expect send("cy", "remove 1:1") == """
+    1:1 is now bare.
+    Before, 1:1 on the common had ann's open pipe of 584 mm, lowest note D4 (293.7 Hz).
+    """
   expect send("cy", "visit ann") == "You're on ann's moor. Guests: cy."
   expect send("cy", "score") == played and send("cy", "weather") == wind
   expect send("cy", "remove 1:1") == is_anns
@@ -850,8 +863,8 @@ test "a builder who founds on several connections at once gets one moor" {
     come_back = join("ann")
     for i in 0..3 { _ = send("ann-{i}", come_back) }
     replies = simulate(only: [], () => tasks.map_index(3, i => send("ann-{i}", "found")))
-    expect replies.count(reply => reply == "You're on ann's moor.") == 1
-    expect replies.count(reply => reply.starts_with("! You have a moor already.")) == 2
+    expect replies.all(reply => reply == "You're on ann's moor.")
+    expect send("visitor", "moors") == "ann 0"
   })
 }
 
@@ -1567,7 +1580,7 @@ test "only an accepted join or change keeps works from ruin, and a power cut doe
   ])
 }
 
-test "a keeper's week on the common is renewed by an accepted decree, and not by a refused one" {
+test "a keeper's week on the common is renewed by found or a decree, and not by a refused one" {
   attempt: Action = each(
     :set_gusts(:ann, :calm),
     :invite(:ann, :cy),

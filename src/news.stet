@@ -1,9 +1,11 @@
 // Tells builders and listeners what has changed on a moor.
 import server/store
+import ./building { Order }
 import ./moor { Moor, Work }
 import ./name { Name }
 import ./note { Interval }
 import ./square { Lane, Square }
+import ./venue { Venue }
 import ./weather { Pattern }
 import ./wording
 
@@ -74,7 +76,14 @@ pub fn report(before: Moor, after: Moor, place: Square) -> Text {
   text + changed_songs(before, after, place.lane, past: place.step)
 }
 
-// The same, for a keeper who set a lane's gusts.
+// Begins a last line for that reply, if an accepted order replaced or removed what was `standing`.
+pub fn report_loss(venue: Venue, place: Square, standing: Work?, order: Order) -> Text {
+  work = standing else return ""
+  if order is :set_cap(_) or order == :raise(work.structure) { return "" }
+  "\nBefore, {place.name()} on {venue.title()} had {wording.description(work)}."
+}
+
+// Like `report`, for a keeper who set a lane's gusts.
 pub fn report_gusts(before: Moor, after: Moor, lane: Lane) -> Text {
   new_gusts(lane, after.weather.patterns[lane - 1]) + changed_songs(before, after, lane, past: 0)
 }

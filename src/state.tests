@@ -56,7 +56,7 @@ fn with_anns_moor() -> State {
   state
 }
 
-test "there's room for 1,000 moors" {
+test "there's room for 1,000 moors, and their keepers can still go home" {
   var state = with_builders()
   for i in 0..1_000 {
     keeper: Name = "name-{i}"
@@ -65,6 +65,8 @@ test "there's room for 1,000 moors" {
   }
 
   expect state.found("ann", start) fails Refusal { reason: "There's no room for new moors." }
+  state.found("name-0", start + 1h)
+  expect state.builders.get("name-0")?.last_active == start + 1h
 }
 
 test "a keeper may fill their own moor, and that doesn't count on the common" {

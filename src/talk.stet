@@ -253,10 +253,9 @@ fn Session.visit(edit self, venue: Venue) -> Text {
   if not saved.has_moor(venue) { fail Refusal { reason: "Nobody of that name has a moor." } }
   if venue != @venue and edit @listener is some(listening) { listening.move(saved.news_of(venue)) }
   @venue = venue
-  :kept_by(keeper) = venue else return "You're on the common."
-  guests = saved.guests_of(keeper)
+  guests: List<Name> = if venue is :kept_by(keeper) { saved.guests_of(keeper) } else { [] }
   listed = if guests.is_empty() { "" } else { " Guests: {guests.join(", ")}." }
-  "You're on {keeper}'s moor.{listed}"
+  "You're on {venue.title()}.{listed}"
 }
 
 // These word their replies inside the change. Otherwise each of a crowd of builders would hold two
@@ -266,6 +265,7 @@ fn build(venue: Venue, builder: Name, place: Square, order: Order) -> Text {
     before = draft.moor(venue)
     draft.build(venue, builder, place, order, now)
     news.report(before, draft.moor(venue), place)
+      + news.report_loss(venue, place, before.works.get(place), order)
   })
 }
 

@@ -2,3 +2,10 @@
 import ./name { Name }
 
 pub type Venue = common | kept_by(keeper: Name)
+
+pub fn Venue.title(self) -> Text {
+  match self {
+    :common => "the common"
+    :kept_by(keeper) => "{keeper}'s moor"
+  }
+}
