@@ -1235,6 +1235,48 @@ test "a keeper who pastes their founding again goes home, and is told of all tha
   })
 }
 
+// ## Listeners who pause
+
+// Gives ann a moor whose score soon fills a connection, takes bob there, and returns that score.
+fn bob_visits_a_moor_of_gales() -> List<Text> {
+  _ = found("ann")
+  for lane in 1..=2 {
+    for step in 1..=20 { _ = send("ann", "pipe {lane}:{step} 100mm") }
+    _ = send("ann", "gusts {lane} {"G".repeat(32)}")
+  }
+
+  _ = send("bob", "visit ann")
+  send("ann", "score").lines()[3..].map(line => "{line}")
+}
+
+// Bob listens, and reads nothing for that long. He has to get each beat in order, up to the
+// present, or else be told that he missed it. Returns how many he missed.
+fn beats_missed_in(pause: Duration) -> Int {
+  written = bob_visits_a_moor_of_gales()
+  _ = send("bob", "listen")
+  last_heard = beat_of(hear("bob", 1)[0])
+  since = checkpoint()
+  wait(pause)
+
+  var heard = 0, missed = 0
+  for line in heard_after("bob", "") {
+    if line.strip_prefix("* You fell behind, and missed ") is some(rest) {
+      missed += rest.trim_suffix(" beats.").to_int() else panic("that isn't a count")
+    } else {
+      expect line == written[(last_heard + heard + missed) % 32]
+      heard += 1
+    }
+  }
+
+  expect (500 * (heard + missed) - (checkpoint().at - since.at)).abs() <= 500
+  expect send("bob", "hush").ends_with("Hushed.")
+  missed
+}
+
+test "a listener who reads nothing for ten minutes is told so, and skips to the present" {
+  with_server(() => { expect beats_missed_in(10m) > 1_000 })
+}
+
 // ## Against a plain model
 
 type Player = ann | bob | cy  // Each is both a name, and a connection that may ask for any name.
