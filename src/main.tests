@@ -1277,6 +1277,37 @@ test "a listener who reads nothing for ten minutes is told so, and skips to the 
   with_server(() => { expect beats_missed_in(10m) > 1_000 })
 }
 
+type UnderHalfAnHour = Int where 0 <= it < 1_800
+
+test "after any pause of under half an hour, a listener has had each beat or been told of it" (
+  seconds: UnderHalfAnHour,
+) {
+  with_server(() => { _ = beats_missed_in(1s * seconds) })
+}
+
+test "one who doesn't read is let go after half an hour if they're listening, or else a minute" {
+  (lines, pause) = each(("listen\n", 31m), ("", 2m), ("listen\nhush\n", 2m))
+  with_server(() => {
+    _ = bob_visits_a_moor_of_gales()
+    _ = write_bytes("bob", "{lines}{"score\n".repeat(500)}", 0s)
+    wait(pause)
+    expect write_bytes("bob", "", 1s).is_closed()
+  })
+}
+
+test "a shutdown doesn't wait for a listener who has paused" {
+  pause = each(10s, 2m, 10m)
+  with_server(() => {
+    _ = bob_visits_a_moor_of_gales()
+    _ = send("bob", "listen")
+    wait(pause)
+    since = checkpoint()
+    send_sigterm()
+    expect since.exit_codes() == [0]
+    expect checkpoint().at - since.at < 1000
+  })
+}
+
 // ## Against a plain model
 
 type Player = ann | bob | cy  // Each is both a name, and a connection that may ask for any name.
