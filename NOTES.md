@@ -39,5 +39,5 @@ Rules 1 to 6 hold on every moor, under any weather.
 - Alphabetical order puts dashes before digits, and digits before letters.
 - Capitals make no difference, so `g` in a pattern is a gale, and blank lines are ignored. A refusal begins with `!`, and news with `*`.
 - At the start of any line, any run of byte order marks (bytes 239 187 191) and telnet options (255, one of 251 to 254, and any byte but 10 or 13) is ignored, and isn't answered. They count toward the line's 256 bytes, and a line with nothing else is blank.
-- The connection is closed after a wrong key, a line of over 256 bytes, a first line that isn't a command, five minutes of silence partway through a line, or half an hour of silence from a player who isn't listening. It's also closed once the client closes its sending side, even if it's listening, and a last line with no ending is dropped.
+- The connection is closed after a wrong key, a line of over 256 bytes, a first line that isn't a command, five minutes from the first byte of a line that's still unfinished, or half an hour of silence from a player who isn't listening. Once a connection is too full to take more, it's reset if nothing is read for half an hour by a listener, or for a minute by anyone else. It's also closed once the client closes its sending side, even if it's listening, and a last line with no ending is dropped.
 - The server takes about 4,000 connections for each GB that it may use, if it can open that many files. Once it's full, a newcomer replaces someone who hasn't typed anything yet, or is told that the moor is crowded.

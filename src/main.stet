@@ -33,7 +33,7 @@ fn serve(address: net.Address) {
     port => Console.line("listening on {address.line_with_port(port)}"),
     connection => talk.handle_connection(edit connection, beat),
     talk.send_goodbye,
-    background: () => beat.run(),
+    background: () => { _ = tasks.all(() => beat.run(), talk.watch_for_shutdown) },
   )
   if not has_listened { tasks.quit(1) }
 }

@@ -2,6 +2,7 @@
 // its reply only once it's safely on disk.
 import error
 import net
+import tasks
 import server/listener
 import server/saved_state
 import ./building { Order }
@@ -21,7 +22,9 @@ import ./view
 import ./why
 
 const max_line_size = 256
+const max_listeners_pause = 30m  // How long a listener may go without reading.
 const greeting = "The Gale Organ. Wind is crossing the moor. Type help to begin."
+const stopping = tasks.Notify.new()
 
 pub const options: listener.Options = listener.Options {
   idle_timeout: 30m,
@@ -66,9 +69,7 @@ pub fn handle_connection(edit connection: listener.Connection, beat: Metronome) 
   while not session.is_over {
     invariant if session.builder is some(builder) { has_joined_as(builder) }
 
-    connection.send(session.running_score())
-    send_passage(edit connection, session.unsent.take())
-    connection.flush()  // If more lines have arrived already, `send` holds its bytes back.
+    session.send_running_score(edit connection)
 
     // A listener may never type again. TCP keepalive drops a dead one.
     connection.idle_timeout = if session.listener is none { options.idle_timeout } else { forever }
@@ -77,12 +78,30 @@ pub fn handle_connection(edit connection: listener.Connection, beat: Metronome) 
       else continue
     typed = command.typed_part(line)
     if typed.trim().is_empty() { continue }
-    connection.send("{session.respond(typed)}\n")
-    send_passage(edit connection, session.unsent.take())
+    reply = session.respond(typed)
+    session.send(edit connection, "{reply}\n")
   }
 }
 
-fn send_passage(edit connection: listener.Connection, take unsent: Passage?) {
+// Sends `text`, and then the lines of the score that follow it.
+fn Session.send(edit self, edit connection: listener.Connection, text: Str) {
+  if @listener is none {
+    connection.write_timeout = options.write_timeout
+    return send_in_pieces(edit connection, text, @unsent.take())
+  }
+
+  // A listener may stop reading for long, but a shutdown doesn't wait for them.
+  connection.write_timeout = max_listeners_pause
+  tasks.cancel_on_wake(stopping, () => send_in_pieces(edit connection, text, @unsent.take()))
+}
+
+pub fn watch_for_shutdown() {
+  if Signal.wait_for_term() is :stop { stopping.wake_all() }
+}
+
+fn send_in_pieces(edit connection: listener.Connection, text: Str, take unsent: Passage?) {
+  connection.send(text)
+  connection.flush()  // If more lines have arrived already, `send` holds its bytes back.
   var passage = take unsent else return
   while passage.next_piece() is some(piece) {
     connection.send(piece)
@@ -103,6 +122,11 @@ spec fn has_begun_every_score() -> Bool {
 }
 
 fn Session.is_beat_due(self) -> Bool { @listener?.is_behind(@beat.elapsed()) else false }
+
+fn Session.send_running_score(edit self, edit connection: listener.Connection) {
+  notices = @running_score()
+  @send(edit connection, notices)
+}
 
 fn Session.running_score(edit self) -> Text {
   now = @beat.elapsed()
