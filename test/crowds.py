@@ -1,0 +1,214 @@
+"""A crowd that nearly fills the server, and two players on the common who time their service."""
+import multiprocessing
+import os
+import resource
+import select
+import socket
+import sys
+import time
+from concurrent.futures import ThreadPoolExecutor
+
+from players import BEATS, LANES, PORT, STEPS, Player
+
+SIZE, FILES = 14_000, 20_000
+SOURCE = "127.0.0.2"  # The two players share the crowd's address, so that can't single them out.
+IP_BIND_ADDRESS_NO_PORT = 24
+
+
+def allow_many_files():
+    _, most = resource.getrlimit(resource.RLIMIT_NOFILE)
+    if most < FILES:
+        with open(os.environ["SKIP_FILE"], "w") as reason:
+            reason.write(f"a process can't open {FILES} files here")
+        sys.exit(0)
+    resource.setrlimit(resource.RLIMIT_NOFILE, (FILES, FILES))
+
+
+def fill_moors():
+    """Fills the common, and gives ann a full moor of gales. Returns each line to come back with."""
+    player, come_backs = Player(), {}
+    for lane in range(1, LANES + 1):
+        come_backs[lane] = player.ask(f"join builder-{lane}")[1]
+        player.ask(pipes_of(lane))
+    come_backs["ann"] = found_moor_of_gales(player, "ann")
+    return come_backs
+
+
+def pipes_of(lane):
+    return "\n".join(f"pipe {lane}:{step} 100mm" for step in range(1, STEPS + 1))
+
+
+def found_moor_of_gales(player, name):
+    come_back = player.ask(f"join {name}\nfound")[1]
+    for lane in range(1, LANES + 1):
+        player.ask(f"{pipes_of(lane)}\ngusts {lane} {'G' * BEATS}")
+    return come_back
+
+
+def reply_to(visit, command):
+    return "".join(f"{line}\n" for line in Player().ask(f"{visit}\n{command}")[1:]).encode()
+
+
+class Member:
+    """One connection of a crowd. `begin` and `hear` return what it types next."""
+
+    def __init__(self, opening):
+        self.opening = opening
+
+    def check(self):
+        pass
+
+
+class Repeater(Member):
+    """Types its lines in rotation, each once the last is answered, and checks any known `reply`."""
+
+    def __init__(self, opening, lines, reply=None):
+        super().__init__(opening)
+        self.lines, self.reply, self.answers, self.received = lines, reply, 0, 0
+
+    def begin(self):
+        return f"{self.lines[self.answers % len(self.lines)]}\n"
+
+    def hear(self, data):
+        if self.reply:
+            assert self.reply.startswith(data, self.received), data[:200]
+            self.received = (self.received + len(data)) % len(self.reply)
+        if self.received == 0 and data.endswith(b"\n"):
+            self.answers += 1
+            return self.begin()
+
+    def check(self):
+        assert self.answers > 0 or not self.reply, "one of the crowd was never answered"
+
+
+class Listener(Member):
+    """Listens, and checks that `news` comes, with only the lines of `score` after it, in order."""
+
+    def __init__(self, opening, news=None, score=None):
+        super().__init__(opening)
+        self.news, self.score, self.partial, self.since_news = news, score, b"", None
+
+    def begin(self):
+        return "listen\n"
+
+    def hear(self, data):
+        *lines, self.partial = (self.partial + data).split(b"\n")
+        for line in lines:
+            assert not line.startswith(b"* You fell behind"), line
+            if self.since_news is not None:
+                self.since_news.append(int(line[:2]))
+                assert line == self.score[self.since_news[-1] - 1], line
+            elif line == self.news:
+                self.since_news = []
+
+    def check(self):
+        assert not self.news or (self.since_news and is_unbroken(self.since_news)), self.since_news
+
+
+def is_unbroken(beats):
+    return all(later == earlier % BEATS + 1 for earlier, later in zip(beats, beats[1:]))
+
+
+class Crowd:
+    """Runs its members in another process. They all begin at once, as the block does."""
+
+    def __init__(self, members):
+        context = multiprocessing.get_context("fork")
+        self.members, self.ready, self.over = members, context.Event(), context.Event()
+        self.process = context.Process(target=self.run, daemon=True)
+
+    def __enter__(self):
+        self.process.start()
+        assert self.ready.wait(120), "the crowd couldn't connect"
+
+    def __exit__(self, *_):
+        self.over.set()
+        self.process.join()
+        assert self.process.exitcode == 0, "the crowd wasn't served rightly"
+
+    def run(self):
+        clients, poller = {}, select.epoll()
+        for start in range(0, len(self.members), 200):
+            batch = [(self.connect(member), member) for member in self.members[start : start + 200]]
+            for client, member in batch:
+                with client.makefile() as lines:
+                    assert "Hushed.\n" in lines, "one of the crowd was turned away"
+                clients[client.fileno()] = (client, member)
+                poller.register(client, select.EPOLLIN)
+
+        self.ready.set()
+        for client, member in clients.values():
+            client.sendall(member.begin().encode())
+        while not self.over.is_set():
+            for number, _ in poller.poll(0.1):
+                client, member = clients[number]
+                data = client.recv(1 << 16)
+                assert data, "the server closed one of the crowd"
+                if line := member.hear(data):
+                    client.sendall(line.encode())
+        for member in self.members:
+            member.check()
+
+    def connect(self, member):
+        client = socket.socket()
+        client.setsockopt(socket.IPPROTO_IP, IP_BIND_ADDRESS_NO_PORT, 1)
+        client.bind((SOURCE, 0))
+        client.connect(("127.0.0.1", PORT))
+        client.sendall(f"{member.opening}\nhush\n".encode())
+        return client
+
+
+def longest_wait(builder, seconds):
+    """Changes a square once a second. No wind reaches it, so the common's score stays the same."""
+    waits, until = [], time.monotonic() + seconds
+    while (began := time.monotonic()) < until:
+        builder.write(f"shutter 8:32 {len(waits) % 100}\n")
+        assert builder.read().startswith("8:32 now has") and builder.read().startswith("Before")
+        waits.append(time.monotonic() - began)
+        time.sleep(max(0, 1 - waits[-1]))
+    return max(waits)
+
+
+def longest_silence(listener, seconds):
+    times, beats = [time.monotonic()], []
+    listener.write("listen\n")
+    while times[-1] < times[0] + seconds:
+        line = listener.read()
+        if line[2:4] == " |":
+            times.append(time.monotonic())
+            beats.append(int(line[:2]))
+    assert is_unbroken(beats), beats
+    return max(later - earlier for earlier, later in zip(times, times[1:]))
+
+
+def play_beside(title, members, come_backs, seconds, afterward=lambda: None):
+    builder, listener = Player(SOURCE), Player(SOURCE)
+    builder.ask(f"{come_backs[LANES]}\npipe 8:32 100mm")
+    with Crowd(members), ThreadPoolExecutor(1) as pool:
+        listening = pool.submit(longest_silence, listener, seconds)
+        wait, silence = longest_wait(builder, seconds), listening.result()
+        print(f"{title}: a wait of {wait:.2f} s, and a silence of {silence:.2f} s", flush=True)
+        assert wait < 3 and silence < 2
+        afterward()
+
+
+def play_beside_listeners(come_backs, seconds):
+    """The crowd listens to the gales, and in the end hears ann remove a pipe."""
+    ann = Player()
+    ann.ask(f"{come_backs['ann']}\nfound\nremove 1:1")
+    score = reply_to("visit ann", "score").splitlines()[3:]
+    ann.ask("pipe 1:1 100mm")
+
+    def remove():
+        ann.ask("remove 1:1")
+        time.sleep(3)
+
+    members = [Listener("visit ann", b"* ann cleared 1:1.", score) for _ in range(SIZE)]
+    play_beside("listen", members, come_backs, seconds, remove)
+    ann.ask("pipe 1:1 100mm")
+
+
+def play_beside_askers(visit, command, come_backs, seconds):
+    reply = reply_to(visit, command)
+    members = [Repeater(visit, [command], reply) for _ in range(SIZE)]
+    play_beside(f"{visit}, {command}", members, come_backs, seconds)
