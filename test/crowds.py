@@ -1,4 +1,5 @@
 """A crowd that nearly fills the server, and two players on the common who time their service."""
+import collections
 import multiprocessing
 import os
 import resource
@@ -50,10 +51,10 @@ def reply_to(visit, command):
 
 
 class Member:
-    """One connection of a crowd. `begin` and `hear` return what it types next."""
+    """One connection of a crowd. `begin` returns what it types, as `hear` may after a `pause`."""
 
-    def __init__(self, opening):
-        self.opening = opening
+    def __init__(self, opening, pause=0):
+        self.opening, self.pause, self.longest_wait = opening, pause, 0
 
     def check(self):
         pass
@@ -62,11 +63,12 @@ class Member:
 class Repeater(Member):
     """Types its lines in rotation, each once the last is answered, and checks any known `reply`."""
 
-    def __init__(self, opening, lines, reply=None):
-        super().__init__(opening)
+    def __init__(self, opening, lines, reply=None, pause=0):
+        super().__init__(opening, pause)
         self.lines, self.reply, self.answers, self.received = lines, reply, 0, 0
 
     def begin(self):
+        self.asked = time.monotonic() + (self.pause if self.answers else 0)
         return f"{self.lines[self.answers % len(self.lines)]}\n"
 
     def hear(self, data):
@@ -75,10 +77,25 @@ class Repeater(Member):
             self.received = (self.received + len(data)) % len(self.reply)
         if self.received == 0 and data.endswith(b"\n"):
             self.answers += 1
+            self.longest_wait = max(self.longest_wait, time.monotonic() - self.asked)
             return self.begin()
 
     def check(self):
         assert self.answers > 0 or not self.reply, "one of the crowd was never answered"
+
+
+class Paster(Member):
+    """Pastes all of its lines at once, and reads all that it's sent."""
+
+    def __init__(self, opening, paste):
+        super().__init__(opening)
+        self.paste = paste
+
+    def begin(self):
+        return self.paste
+
+    def hear(self, data):
+        pass
 
 
 class Listener(Member):
@@ -139,15 +156,26 @@ class Crowd:
         self.ready.set()
         for client, member in clients.values():
             client.sendall(member.begin().encode())
+        typing = collections.deque()
         while not self.over.is_set():
             for number, _ in poller.poll(0.1):
                 client, member = clients[number]
                 data = client.recv(1 << 16)
                 assert data, "the server closed one of the crowd"
                 if line := member.hear(data):
-                    client.sendall(line.encode())
+                    typing.append((time.monotonic() + member.pause, client, line))
+                self.send_due(typing)
+            self.send_due(typing)
+
         for member in self.members:
             member.check()
+        if wait := max(member.longest_wait for member in self.members):
+            print(f"  one of the crowd waited for {wait:.2f} s", flush=True)
+
+    def send_due(self, typing):
+        while typing and typing[0][0] <= time.monotonic():
+            _, client, line = typing.popleft()
+            client.sendall(line.encode())
 
     def connect(self, member):
         client = socket.socket()

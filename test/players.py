@@ -133,10 +133,8 @@ def play_beside_a_busy_crowd(come_back, visit, command):
             assert took < 15, f"a builder waited for {took:.1f} s"
 
 
-def flood_with_each_command(come_back, visit):
-    """Floods the full moor that `visit` leads to. The builder of `come_back` has lane 1 there."""
-    # The costliest use of each command. Those that change the moor come last, so it's full for the
-    # rest.
+def costliest_uses(come_back, visit):
+    """The lines for each command. Those that change the moor come last, so it's full for the rest."""
     floods = {
         "score": "score",
         "look": "look\nlook 4",
@@ -163,6 +161,11 @@ def flood_with_each_command(come_back, visit):
     with Server():
         commands = [line.split()[0] for line in Player().ask("help") if line.startswith("  ")]
     assert sorted(floods) == sorted(commands)
-    for command, lines in floods.items():
+    return floods
+
+
+def flood_with_each_command(come_back, visit):
+    """Floods the full moor that `visit` leads to. The builder of `come_back` has lane 1 there."""
+    for command, lines in costliest_uses(come_back, visit).items():
         print(f"a crowd floods the server with {command}", flush=True)
         play_beside_a_crowd(come_back, visit, f"{come_back}\n{visit}\n" + f"{lines}\n" * 500)
