@@ -67,6 +67,10 @@ pub fn State.decree(edit self, venue: Venue, keeper: Name, decree: Decree, now: 
       and decree.is_fulfilled(was, estate)
   }
 
+  // The news counts any change to the wind, which is how a shared score is known to be out of date.
+  claim @estates.get(keeper)?.weather == (old @estates).get(keeper)?.weather
+    or @news_of(venue).count > (old self).news_of(venue).count
+
   // It touches no other moor, and nothing that stands. It renews only the keeper's week.
   claim @estates.differs_only_at(old @estates, keeper)
   claim @estate_news.differs_only_at(old @estate_news, keeper)

@@ -1,7 +1,6 @@
 // One listener's place in the running score.
-import ./moor { Moor }
 import ./news { News }
-import ./score { Passage }
+import ./score { Passage, Sheet }
 import ./weather
 
 // Times are counts of beats since the server's first.
@@ -13,6 +12,10 @@ pub fn Listener.new(news: News, now: Size) -> Listener {
 
 pub fn Listener.is_behind(self, now: Size) -> Bool { @last_heard < now }
 
+pub fn Listener.first_owed(self, now: Size) -> Size {
+  if now - @last_heard > weather.beats { now } else { @last_heard + 1 }
+}
+
 // Follows another moor's news from now on, and keeps the listener's place in the beat.
 pub fn Listener.move(edit self, news: News) {
   claim @last_heard == old @last_heard and @changes_known == news.count
@@ -22,14 +25,15 @@ pub fn Listener.move(edit self, news: News) {
 
 // Returns the news, and then a line for each beat that this listener hasn't had. One that's more
 // than a cycle behind is told so, and skips to the present.
-pub fn Listener.catch_up(edit self, take moor: Moor, news: News, now: Size) -> (Text, Passage) {
+pub fn Listener.catch_up(edit self, take sheet: Sheet, news: News, now: Size) -> (Text, Passage) {
   require @last_heard <= now
 
   // No beat is left out, repeated or out of order, unless more than a cycle's worth are owed.
   claim @last_heard == now
   claim if now - old @last_heard <= 32 {
     result.0 == news.since(old @changes_known)
-      and result.1.remaining() == score.lines_between(old moor, old @last_heard + 1, now + 1)
+      and result.1.remaining()
+        == score.lines_between((old sheet).moor.value, old @last_heard + 1, now + 1)
   }
 
   // No change is announced again on a later beat.
@@ -37,12 +41,9 @@ pub fn Listener.catch_up(edit self, take moor: Moor, news: News, now: Size) -> (
 
   var text = news.since(@changes_known)
   @changes_known = news.count
-  if now - @last_heard > weather.beats {
-    text.add("* You fell behind, and missed {now - @last_heard - 1} beats.\n")
-    @last_heard = now - 1
-  }
-
-  owed = Passage { moor, next: @last_heard + 1, end: now + 1 }
+  owed = Passage { sheet, next: @first_owed(now), end: now + 1 }
+  missed = owed.next - @last_heard - 1
+  if missed > 0 { text.add("* You fell behind, and missed {missed} beats.\n") }
   @last_heard = now
   (text, owed)
 }

@@ -1,7 +1,8 @@
+import ./moor { Moor }
 import ./score { in_full }
 
 fn heard_by(edit listener: Listener, now: Size) -> Text {
-  (notices, owed) = listener.catch_up(Moor {}, News {}, now)
+  (notices, owed) = listener.catch_up(Sheet(Moor {}), News {}, now)
   notices + in_full(owed)
 }
 

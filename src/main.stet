@@ -9,6 +9,7 @@ import server/listener
 import server/saved_state
 import ./joining
 import ./metronome
+import ./sheets
 import ./state { database }
 import ./talk
 
@@ -44,7 +45,8 @@ fn main() {
   system.private_file_modes()
   options = cli.read<Options>("gale-organ")
   data: Path = options.data?.path() else "data"
-  with saved_state.Store = database.open_in(data, saved_state.Options {}) {
+  with saved_state.Store = database.open_in(data, saved_state.Options {}),
+      sheets.Sheets = sheets.Shelf(talk.options.effective_max_connections()) {
     database.upkeep().run(() => serve(options.listen))
   }
 }

@@ -1295,6 +1295,20 @@ test "one who doesn't read is let go after half an hour if they're listening, or
   })
 }
 
+test "a score that's held up partway is all from before a change, and the next is all from after" {
+  with_server(() => {
+    _ = bob_visits_a_moor_of_gales()
+    before = send("ann", "score")
+    _ = write_bytes("bob", "score\n".repeat(10), 0s)
+    _ = send("ann", "transpose 1 -2")
+    after = send("ann", "score")
+
+    received = exchange("bob", "")
+    (earlier, later) = (received.count(before), received.count(after))
+    expect earlier > 0 and later > 0 and earlier + later == 10
+  })
+}
+
 test "a shutdown doesn't wait for a listener who has paused" {
   pause = each(10s, 2m, 10m)
   with_server(() => {

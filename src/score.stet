@@ -17,12 +17,33 @@ pub const heading = """
       C1    C2    C3    C4    C5    C6    C7
   """
 
-// Lines of the score that have yet to be sent, from the beat `next` up to but not including `end`.
-// A cycle of the loudest moor takes about 60 KB, which is too much for each slow client to hold, so
-// they're written a piece at a time.
-pub data Passage { moor: Moor, next: Size, end: Size }
+// A moor, and the lines of its score that have been written so far. Its copies share those.
+pub type Sheet { pub readonly moor: Frozen<Moor>, lines: Map<Beat, Frozen<Text>> = Map() }
+  // A line that's kept is the one that the moor gives.
+  claim every beat, kept in @lines { kept.value == line(@moor.value, beat) }
 
-pub spec fn Passage.remaining(self) -> [u8] { lines_between(@moor, @next, @end) }
+pub fn Sheet.new(take moor: Moor) -> Sheet { Sheet { moor: Frozen.of(moor) } }
+
+pub fn Sheet.write(edit self, first: Size, end: Size) {
+  for elapsed in first..end {
+    beat = weather.beat_after(elapsed)
+    if not @lines.has(beat) { @lines[beat] = Frozen.of(line(@moor.value, beat)) }
+  }
+}
+
+fn Sheet.line_after(self, elapsed: Size) -> Text {
+  claim result == line_after(@moor.value, elapsed)
+
+  kept = @lines.get(weather.beat_after(elapsed)) else return line_after(@moor.value, elapsed)
+  kept.value
+}
+
+// Lines of the score that have yet to be sent, from the beat `next` up to but not including `end`.
+// A cycle of the loudest moor takes about 60 KB, which is too much to copy for each slow client, so
+// they're sent a piece at a time.
+pub data Passage { sheet: Sheet, next: Size, end: Size }
+
+pub spec fn Passage.remaining(self) -> [u8] { lines_between(@sheet.moor.value, @next, @end) }
 
 pub spec fn lines_between(moor: Moor, first: Size, end: Size) -> [u8] {
   decreases end - first
@@ -41,18 +62,18 @@ pub fn Passage.next_piece(edit self) -> Text? {
   if @next >= @end { return none }
   var piece = ""
   while @next < @end and piece.size < piece_size {
-    piece.add("{line_after(@moor, @next)}\n")
+    piece.add("{@sheet.line_after(@next)}\n")
     @next += 1
   }
 
   piece
 }
 
-pub fn whole_cycle(take moor: Moor) -> Passage {
+pub fn whole_cycle(take sheet: Sheet) -> Passage {
   // It has the 32 lines that a listener gets in a cycle.
-  claim result.remaining() == lines_between(old moor, 0, 32)
+  claim result.remaining() == lines_between((old sheet).moor.value, 0, 32)
 
-  Passage { moor, next: 0, end: weather.beats }
+  Passage { sheet, next: 0, end: weather.beats }
 }
 
 // The line that listeners get, once `elapsed` beats have gone by since the first.

@@ -8,7 +8,7 @@ pub fn in_full(take passage: Passage) -> Text {
   text
 }
 
-fn printed_score(built: Moor) -> Text { "{heading}\n{in_full(whole_cycle(built))}" }
+fn printed_score(built: Moor) -> Text { "{heading}\n{in_full(whole_cycle(Sheet(built)))}" }
 
 test "even the loudest moor's score comes in small pieces" {
   var loudest = Moor { weather: weather.Weather { patterns: [[:gale; 32]; 8] } }
@@ -19,10 +19,21 @@ test "even the loudest moor's score comes in small pieces" {
     }
   }
 
-  var passage = whole_cycle(loudest)
+  var passage = whole_cycle(Sheet(loudest))
   while passage.next_piece() is some(piece) { expect piece.size < 7_000 and piece.ends_with("\n") }
   expect printed_score(loudest).lines()[3..].map(printed => labels_in(printed))
     == modeled_labels(loudest)
+}
+
+test "a sheet gives the same score, whichever lines were written ahead" (
+  seed: u64,
+  first: u8,
+  count: Beat,
+) {
+  var sheet = Sheet(scattered_moor(seed))
+  sheet.write(first, first + count)
+  expect sheet.lines.size == count
+  expect "{heading}\n{in_full(whole_cycle(sheet))}" == printed_score(scattered_moor(seed))
 }
 
 test "a line shows each note's pitch, voice and square, from low to high" {

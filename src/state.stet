@@ -317,6 +317,9 @@ pub fn State.build(
     @work_at(venue, place) == was
   }
 
+  // The news counts any change, which is how a shared score is known to be out of date.
+  claim @work_at(venue, place) == was or @news_of(venue).count > (old self).news_of(venue).count
+
   // Building keeps the builder's works from ruin, and nobody else's.
   claim if succeeds {
     @builders.get(builder) is some(row) and row.last_active >= now

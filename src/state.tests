@@ -50,7 +50,7 @@ test "there's room for 100,000 names" {
 
 const anns: Venue = :kept_by("ann")
 
-fn with_anns_moor() -> State {
+pub fn with_anns_moor() -> State {
   var state = with_builders()
   state.found("ann", start)
   state

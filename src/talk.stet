@@ -15,10 +15,12 @@ import ./news
 import ./note { Interval }
 import ./refusal { Refusal }
 import ./score { Passage }
+import ./sheets
 import ./square { Lane, Square }
 import ./state { database, Decree }
 import ./venue { Venue }
 import ./view
+import ./weather
 import ./why
 
 const max_line_size = 256
@@ -132,7 +134,8 @@ fn Session.running_score(edit self) -> Text {
   now = @beat.elapsed()
   if edit @listener is some(listening) and listening.is_behind(now) {
     saved = database.state()
-    (notices, owed) = listening.catch_up(saved.moor(@venue), saved.news_of(@venue), now)
+    sheet = sheets.written(saved.value, @venue, listening.first_owed(now), now + 1)
+    (notices, owed) = listening.catch_up(sheet, saved.news_of(@venue), now)
     @unsent = owed
     return notices
   }
@@ -229,7 +232,7 @@ fn Session.run(edit self, request: Command) -> Text {
     }
     :weather => database.state().weather_of(@venue).chart()
     :score => {
-      @unsent = score.whole_cycle(state.saved_moor(@venue))
+      @unsent = score.whole_cycle(sheets.written(database.state().value, @venue, 0, weather.beats))
       score.heading
     }
     :listen => {
