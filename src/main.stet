@@ -12,6 +12,7 @@ import ./metronome
 import ./sheets
 import ./state { database }
 import ./talk
+import ./turns
 
 // Nothing changes a moor or takes a name except by way of the two functions that claim who may.
 claim never uses state.State.build except [talk.handle_connection]
@@ -34,7 +35,9 @@ fn serve(address: net.Address) {
     port => Console.line("listening on {address.line_with_port(port)}"),
     connection => talk.handle_connection(edit connection, beat),
     talk.send_goodbye,
-    background: () => { _ = tasks.all(() => beat.run(), talk.watch_for_shutdown) },
+    background: () => {
+      _ = tasks.all(() => beat.run(), turns.run, talk.watch_for_shutdown)
+    },
   )
   if not has_listened { tasks.quit(1) }
 }
@@ -46,7 +49,8 @@ fn main() {
   options = cli.read<Options>("gale-organ")
   data: Path = options.data?.path() else "data"
   with saved_state.Store = database.open_in(data, saved_state.Options {}),
-      sheets.Sheets = sheets.Shelf(talk.options.effective_max_connections()) {
+      sheets.Sheets = sheets.Shelf(talk.options.effective_max_connections()),
+      turns.Turns = turns.Lobby() {
     database.upkeep().run(() => serve(options.listen))
   }
 }

@@ -18,6 +18,7 @@ import ./score { Passage }
 import ./sheets
 import ./square { Lane, Square }
 import ./state { database, Decree }
+import ./turns
 import ./venue { Venue }
 import ./view
 import ./weather
@@ -47,6 +48,7 @@ type Session {
   listener: Listener? = none,
   unsent: Passage? = none,  // Lines of the score that follow the text that was just returned.
   builder: Name? = none,
+  patience: turns.Patience = turns.newcomers_patience,
   has_sent_command: Bool = false,
   is_over: Bool = false,
 }
@@ -66,7 +68,7 @@ pub fn handle_connection(edit connection: listener.Connection, beat: Metronome) 
     has_begun_every_score() or bytes == score.heading + "\n"
   }
 
-  var session = Session { source: connection.source(), beat }
+  var session = Session { source: connection.source(), beat }, answered = Clock.monotonic()
   connection.send("{greeting}\n")
   while not session.is_over {
     invariant if session.builder is some(builder) { has_joined_as(builder) }
@@ -79,9 +81,26 @@ pub fn handle_connection(edit connection: listener.Connection, beat: Metronome) 
     line = connection.read_line_or(max_line_size, metronome.new_beat, () => session.is_beat_due())
       else continue
     typed = command.typed_part(line)
-    if typed.trim().is_empty() { continue }
-    reply = session.respond(typed)
-    session.send(edit connection, "{reply}\n")
+    session.patience = turns.after_pause(session.patience, Clock.monotonic() - answered)
+    session.wait_for_turn(edit connection, typed)
+    if not typed.trim().is_empty() {
+      reply = session.respond(typed)
+      session.send(edit connection, "{reply}\n")
+    }
+
+    answered = Clock.monotonic()
+  }
+}
+
+// A line waits behind a whole crowd only if it's like the crowd's in all of these ways.
+fn Session.wait_for_turn(edit self, edit connection: listener.Connection, line: [u8]) {
+  verb = command.verb_of(line) else ""
+  ticket = turns.take_ticket(["{@patience}", @venue.title(), verb, "{@source} {@builder else ""}"])
+  while not ticket.is_called_within(
+    if @listener is none { forever } else { @beat.time_to_next() }
+  ) {
+    if tasks.is_canceled() { fail listener.EndReason.draining }
+    @send_running_score(edit connection)
   }
 }
 

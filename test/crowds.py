@@ -197,9 +197,9 @@ def longest_wait(builder, seconds):
     return max(waits)
 
 
-def longest_silence(listener, seconds):
+def longest_silence(listener, paste, seconds):
     times, beats = [time.monotonic()], []
-    listener.write("listen\n")
+    listener.write(f"listen\n{paste}")
     while times[-1] < times[0] + seconds:
         line = listener.read()
         if line[2:4] == " |":
@@ -209,11 +209,11 @@ def longest_silence(listener, seconds):
     return max(later - earlier for earlier, later in zip(times, times[1:]))
 
 
-def play_beside(title, members, come_backs, seconds, afterward=lambda: None):
+def play_beside(title, members, come_backs, seconds, afterward=lambda: None, listeners_paste=""):
     builder, listener = Player(SOURCE), Player(SOURCE)
     builder.ask(f"{come_backs[LANES]}\npipe 8:32 100mm")
     with Crowd(members), ThreadPoolExecutor(1) as pool:
-        listening = pool.submit(longest_silence, listener, seconds)
+        listening = pool.submit(longest_silence, listener, listeners_paste, seconds)
         wait, silence = longest_wait(builder, seconds), listening.result()
         print(f"{title}: a wait of {wait:.2f} s, and a silence of {silence:.2f} s", flush=True)
         assert wait < 3 and silence < 2

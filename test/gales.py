@@ -2,6 +2,7 @@
 """Plays the built server on the loudest moor there can be: a full one, with a gale on every beat."""
 from players import BEATS, LANES, STEPS, Player, Server
 from players import flood_with_each_command, listen_beside_a_hog, play_beside_a_busy_crowd
+from players import play_beside_a_crowd
 
 KEEPER = "longest-name-yet"
 
@@ -30,4 +31,8 @@ with Server():
     listen_beside_a_hog(score, f"visit {KEEPER}")
 
 play_beside_a_busy_crowd(come_back, f"visit {KEEPER}", "look")
+
+# This crowd holds up scores of many versions of the moor, which can't all be shared.
+paste = "uncap 1:1\nscore\ncap 1:1\nscore\n" * 500
+play_beside_a_crowd(come_back, f"visit {KEEPER}", f"{come_back}\nfound\n{paste}")
 flood_with_each_command(come_back, f"visit {KEEPER}")
