@@ -38,7 +38,7 @@ pub const options: listener.Options = listener.Options {
   // those needn't ever finish.
   queues_new_callers: false,
   files_per_connection: 0,
-  memory_per_connection: 128 << 10,  // Lines sent ahead, a full moor, and a piece of its score.
+  memory_per_connection: 128 << 10,  // Lines sent ahead, and a sheet that nobody else shares.
 }
 
 type Session {
@@ -63,7 +63,7 @@ pub fn handle_connection(edit connection: listener.Connection, beat: Metronome) 
   // Nothing is saved while an earlier reply, which may hold a key, has yet to go out.
   claim before saved_state.Database.change { has_sent_every_reply() }
 
-  // Once `score` is read, the next thing sent is its heading.
+  // Once `score` is parsed, the next thing sent is its heading.
   claim before listener.Connection.send(_, bytes) {
     has_begun_every_score() or bytes == score.heading + "\n"
   }
@@ -92,13 +92,22 @@ pub fn handle_connection(edit connection: listener.Connection, beat: Metronome) 
   }
 }
 
-// A line waits behind a whole crowd only if it's like the crowd's in all of these ways.
+// A line waits behind a whole crowd only if it shares all of these groups with the crowd's lines.
+fn Session.groups_for(self, line: [u8]) -> List<Text> {
+  [
+    if @patience == 0 { "hasty" } else { "patient" },
+    @venue.title(),
+    command.verb_of(line) else "",
+    "{@patience}",
+    "{@source} {@builder else ""}",
+  ]
+}
+
 fn Session.wait_for_turn(edit self, edit connection: listener.Connection, line: [u8]) {
-  verb = command.verb_of(line) else ""
-  ticket = turns.take_ticket(["{@patience}", @venue.title(), verb, "{@source} {@builder else ""}"])
-  while not ticket.is_called_within(
-    if @listener is none { forever } else { @beat.time_to_next() }
-  ) {
+  ticket = turns.take_ticket(@groups_for(line))
+  loop {
+    until_beat = if @listener is none { forever } else { @beat.time_to_next() }
+    if ticket.is_called_within(until_beat) { return }
     if tasks.is_canceled() { fail listener.EndReason.draining }
     @send_running_score(edit connection)
   }
