@@ -80,8 +80,10 @@ fn starts_with_mark_or_option(bytes: [u8]) -> Bool {
   }
 }
 
+// The name of the command that a line begins with, whatever follows it.
 pub fn verb_of(line: [u8]) -> Text? {
-  (try Verb.from_name(try (try line.words().first()).lower_ascii().utf8())).name
+  word = (try line.words().first()).lower_ascii()
+  (try Verb.from_name(try word.utf8())).name
 }
 
 // Returns none if the line doesn't begin with a command's name, and is refused if the rest of it is

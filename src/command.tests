@@ -77,6 +77,11 @@ test "a wrong argument is refused" {
   expect parse(line) fails Refusal { .. }
 }
 
+test "a line's verb is found in either case, and only if it's a command" {
+  expect verb_of(each("look", " LOOK 9")) == "look"
+  expect verb_of(each("", " ", "dance look")) is none
+}
+
 test "no line makes the parser panic" (verb: Verb, place: Square, rest: Text, noise: List<u8>) {
   _ = parse(noise) catch _ {}
   _ = parse("{verb.name} {rest}") catch _ {}

@@ -106,6 +106,8 @@ fn Session.groups_for(self, line: [u8]) -> List<Text> {
 fn Session.wait_for_turn(edit self, edit connection: listener.Connection, line: [u8]) {
   ticket = turns.take_ticket(@groups_for(line))
   loop {
+    invariant has_sent_every_reply()
+
     until_beat = if @listener is none { forever } else { @beat.time_to_next() }
     if ticket.is_called_within(until_beat) { return }
     if tasks.is_canceled() { fail listener.EndReason.draining }
@@ -134,6 +136,8 @@ fn send_in_pieces(edit connection: listener.Connection, text: Str, take unsent: 
   connection.flush()  // If more lines have arrived already, `send` holds its bytes back.
   var passage = take unsent else return
   while passage.next_piece() is some(piece) {
+    invariant has_sent_every_reply()
+
     connection.send(piece)
     connection.flush()
   }

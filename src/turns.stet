@@ -25,8 +25,12 @@ type Rota<T: Owned> { order: Deque<Entry<T>> = Deque(), groups: Map<Text, Rota<T
 type Entry<T: Owned> = member(T) | group(Text)
 
 fn Rota.add(edit self, path: [Text], take member: T) {
+  decreases path.size
+
   [name, ..] = path else return @order.push_back(:member(member))
   if not @groups.has(name) { @order.push_back(:group(name)) }
+
+  // allow(deep-input): A path has a few names, whatever a player types.
   @groups.get_or_insert(name, Rota {}).add(path[1..], member)
 }
 

@@ -134,7 +134,7 @@ def play_beside_a_busy_crowd(come_back, visit, command):
 
 
 def costliest_uses(come_back, visit):
-    """The lines for each command. Those that change the moor come last, so it's full for the rest."""
+    """Each command's lines. Those that change the moor come last, so it's full for the rest."""
     floods = {
         "score": "score",
         "look": "look\nlook 4",
