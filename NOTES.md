@@ -1,8 +1,7 @@
 # Notes
 
 ## Open questions
-- **Should `transpose` recut other builders' pipes?** Its ticket says that it recuts every pipe in the lane, for anyone who may build there. But rules 7 and 9 protect an active builder's pipes, and a keeper's at home, and the ticket doesn't lift them. So a lane that has such a pipe of someone else's is refused whole. The alternatives are to recut only one's own pipes, which leaves the lane in two keys, or to make an exception to those rules.
-- **Should `transpose` recut ruins?** It does, since the ticket says every pipe and no rule below protects a ruin. Until now a ruin could only be removed, and now a builder who comes back may find their pipes in another key. The alternative is to refuse until the ruins are removed.
+- **Should a reply that may or may not have been saved say what it would have replaced?** It doesn't. The ticket that added the "Before" line changes that reply only for `join`, so on a failing disk a builder can lose something without being told what it was, despite rule 13.
 
 ## Rules that must always hold
 Rules 1 to 6 hold on every moor, under any weather.
@@ -20,11 +19,12 @@ Rules 1 to 6 hold on every moor, under any weather.
 11. Going up and then down by the same amount brings back every pipe that was cut to a note.
 12. Any reply to a `join` that may have taken a new name gives me its key.
 13. Whenever I replace or remove something, I'm told what it was and on which moor.
+14. A crowd elsewhere never stops me building or listening.
 
 ## Other rules
 - A change, to a square or to the wind, is heard from the next beat, as if it had always been there, even by gusts that are partway across. `why` explains the moor as it stands now.
 - `pipe` or `shutter` on your own square replaces what's there. A tower takes wind even when its pipe is silent.
-- When `pipe`, `shutter` or `remove` changes a square that had something on it, the reply ends with a line such as "Before, 5:1 on the common had dee's shutter, 70% open." There's none for `cap`, `uncap` or `transpose`, for raising just what was there, or in the news. Nor is there one if the change may or may not have been saved.
+- When `pipe`, `shutter` or `remove` changes a square that had something on it, the reply ends with a line such as "Before, 5:1 on the common had dee's shutter, 70% open." There's none for `cap`, `uncap` or `transpose`, for raising just what was there, or in the news.
 - A ruin that's transposed is still its builder's, and still a ruin. Other builders' shutters never stop a transposition. If a lane has both a note that would be out of range and someone else's protected pipe, the refusal names the note's square.
 - A pitch is named by the nearest note, and in full descriptions is called sharp or flat if it's 10 cents off or more.
 - All listeners, on all moors, share one beat, which starts again from 1 when the server does. One who falls more than a cycle behind is told so, and skips to the present.
@@ -32,9 +32,10 @@ Rules 1 to 6 hold on every moor, under any weather.
 - A listener who moves, by `visit` or `found`, loses any news that they were owed from the moor that they left. Visiting the moor where they already are loses none.
 - A builder is active when a `join`, an order to build, `transpose`, `found`, `gusts`, `invite` or `dismiss` of theirs is accepted, even if it changes nothing. Listening, visiting and being invited don't count, and time that the server is down counts against them.
 - A ruin goes on sounding, and `moors` counts it. It stops being one once its builder is both active in the past week and free to build on that moor. On a founded moor, `look` says that the keeper or a guest may remove it.
-- A builder's week runs from the latest date at which they were active, even if the server's clock has since been set back. So a date that was wrongly far ahead protects their works until a week after it.
+- A builder's week runs from the latest date at which they were active, even if the server's clock has since been set back.
 - A name is 1 to 16 letters, digits or dashes, and is never freed. Its key is shown once, and can't be recovered. An address may ask for 60 new names an hour, and there's room for 100,000.
 - If a new name may or may not have been saved, the reply says so and gives the line to come back with, and the connection's name stays as it was. A join that certainly wasn't saved shows no key.
+- Beside a crowd that listens or repeats a command, a player who types a line a second is answered within 3 s, and a prompt listener misses no beat and never waits 2 s for one. Those who type more than four lines a second may have to wait, though a listener still gets their beats meanwhile. README.md gives the crowds that break these times.
 - Each reply is sent before the next line is carried out, even in a paste. So a builder's key goes out before anything is built under it.
 - Alphabetical order puts dashes before digits, and digits before letters.
 - Capitals make no difference, so `g` in a pattern is a gale, and blank lines are ignored. A refusal begins with `!`, and news with `*`.
