@@ -92,19 +92,14 @@ pub fn handle_connection(edit connection: listener.Connection, beat: Metronome) 
   }
 }
 
-// A line waits behind a whole crowd only if it shares all of these groups with the crowd's lines.
-fn Session.groups_for(self, line: [u8]) -> List<Text> {
-  [
-    if @patience == 0 { "hasty" } else { "patient" },
-    @venue.title(),
-    command.verb_of(line) else "",
-    "{@patience}",
-    "{@source} {@builder else ""}",
-  ]
-}
-
 fn Session.wait_for_turn(edit self, edit connection: listener.Connection, line: [u8]) {
-  ticket = turns.take_ticket(@groups_for(line))
+  ticket = turns.take_ticket(turns.Caller {
+    venue: @venue,
+    verb: command.verb_of(line),
+    patience: @patience,
+    sender: "{@source} {@builder else ""}",
+  })
+
   loop {
     invariant has_sent_every_reply()
 

@@ -1,6 +1,7 @@
 // Decides whose line is carried out next. Only a few are let through at a time, so the beat and the
 // disk never wait behind a crowd's commands.
 import tasks
+import ./venue { Venue }
 
 const turns_at_once = 8
 const spell = 40ms
@@ -24,6 +25,7 @@ pub fn after_pause(patience: Patience, pause: Duration) -> Patience {
 type Rota<T: Owned> { order: Deque<Entry<T>> = Deque(), groups: Map<Text, Rota<T>> = Map() }
 type Entry<T: Owned> = member(T) | group(Text)
 
+// `path` names the groups to wait in, from the widest to the narrowest.
 fn Rota.add(edit self, path: [Text], take member: T) {
   decreases path.size
 
@@ -51,6 +53,9 @@ fn Rota.next(edit self) -> T? {
   }
 }
 
+// A line waits behind a whole crowd only if it's like the crowd's lines in all of these ways.
+pub data Caller { venue: Venue, verb: Text?, patience: Patience, sender: Text }
+
 // A ticket is woken when its turn comes. Nothing has to be given back, so a connection that ends or
 // stalls holds nobody up.
 pub type Lobby { rota: Rota<tasks.Notify> = Rota {}, waiting: Set<tasks.Notify> = Set() }
@@ -59,8 +64,13 @@ pub shared port Turns = Lobby { enter, is_waiting, is_empty, call_next }
 
 pub fn Lobby.new() -> Lobby { Lobby {} }
 
-fn Lobby.enter(edit self, path: [Text], ticket: tasks.Notify) {
-  @rota.add(path, ticket)
+// A patient player whose moor has nobody waiting doesn't wait for every crowded moor to have a
+// turn.
+fn Lobby.enter(edit self, caller: Caller, ticket: tasks.Notify) {
+  moor = caller.venue.title()
+  is_crowded = @rota.groups.any((_, side) => side.groups.has(moor))
+  side = if caller.patience > 0 and not is_crowded { "quiet" } else { "busy" }
+  @rota.add([side, moor, caller.verb else "", "{caller.patience}", caller.sender], ticket)
   @waiting.add(ticket)
   arrived.wake_all()
 }
@@ -77,10 +87,9 @@ fn Lobby.call_next(edit self) {
 
 pub type Ticket { key: tasks.Notify }
 
-// `path` names the groups to wait in, from the widest to the narrowest.
-pub fn take_ticket(path: [Text]) -> Ticket {
+pub fn take_ticket(caller: Caller) -> Ticket {
   key = tasks.Notify.new()
-  Turns.enter(path, key)
+  Turns.enter(caller, key)
   Ticket { key }
 }
 

@@ -35,14 +35,35 @@ test "each is called once, and the groups at every level take turns" (steps: Lis
   expect waiting.is_empty() and rota.groups.is_empty()
 }
 
-test "a latecomer goes ahead of a crowd, and those who left without their turn delay nobody"
+const one_of_a_crowd = Caller { venue: :common, verb: "score", patience: 1, sender: "" }
+
+test "anyone who is unlike a crowd goes ahead of it, and tickets that nobody uses cause no delay"
     with Turns = Lobby() {
-  crowd = List.filled_by(1_000, _ => take_ticket(["crowd"]))
-  latecomer = take_ticket(["latecomer"])
+  crowd = List.filled_by(1_000, _ => take_ticket(one_of_a_crowd))
+  latecomer = take_ticket(
+    each(
+      Caller { ..one_of_a_crowd, venue: :kept_by("ann") },
+      Caller { ..one_of_a_crowd, verb: "pipe" },
+      Caller { ..one_of_a_crowd, patience: 4 },
+      Caller { ..one_of_a_crowd, sender: "ann" },
+    )
+  )
   tasks.cancel_when(() => {
     expect latecomer.is_called_within(1s) and Turns.is_waiting(crowd[100].key)
     expect crowd[999].is_called_within(1s)
   }, run)
+}
+
+test "a player on a quiet moor doesn't wait for every crowded one" with Turns = Lobby() {
+  on_each_moor = List.filled_by(100, i => Caller { ..one_of_a_crowd, venue: :kept_by("name-{i}") })
+  for _ in 0..3 {
+    for caller in on_each_moor { _ = take_ticket(caller) }
+  }
+
+  for _ in 0..200 { Turns.call_next() }
+  latecomer = take_ticket(one_of_a_crowd)
+  for _ in 0..2 { Turns.call_next() }
+  expect not Turns.is_waiting(latecomer.key)
 }
 
 test "a paste uses up a connection's patience, and a line a second restores it" {
