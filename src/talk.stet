@@ -82,9 +82,9 @@ pub fn handle_connection(edit connection: listener.Connection, beat: Metronome) 
       else continue
     typed = command.typed_part(line)
     session.patience = turns.after_pause(session.patience, Clock.monotonic() - answered)
-    session.wait_for_turn(edit connection, typed)
+    ticket = session.wait_for_turn(edit connection, typed)
     if not typed.trim().is_empty() {
-      reply = session.respond(typed)
+      reply = ticket.carry_out(() => session.respond(typed))
       session.send(edit connection, "{reply}\n")
     }
 
@@ -92,7 +92,11 @@ pub fn handle_connection(edit connection: listener.Connection, beat: Metronome) 
   }
 }
 
-fn Session.wait_for_turn(edit self, edit connection: listener.Connection, line: [u8]) {
+fn Session.wait_for_turn(
+  edit self,
+  edit connection: listener.Connection,
+  line: [u8],
+) -> turns.Ticket {
   ticket = turns.take_ticket(turns.Caller {
     venue: @venue,
     verb: command.verb_of(line),
@@ -104,7 +108,7 @@ fn Session.wait_for_turn(edit self, edit connection: listener.Connection, line: 
     invariant has_sent_every_reply()
 
     until_beat = if @listener is none { forever } else { @beat.time_to_next() }
-    if ticket.is_called_within(until_beat) { return }
+    if ticket.is_called_within(until_beat) { return ticket }
     if tasks.is_canceled() { fail listener.EndReason.draining }
     @send_running_score(edit connection)
   }

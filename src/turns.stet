@@ -6,9 +6,12 @@ import ./venue { Venue }
 const turns_at_once = 8
 const spell = 40ms
 const rest = 10ms
+const max_underway = 64
+const max_hold = 100ms
 const short_pause = 250ms
 const max_patience = 4
 const arrived = tasks.Notify.new()
+const finished = tasks.Notify.new()
 
 // How much a connection has lately paused before its lines. The server's own delays don't count,
 // or a crowd would seem patient once it had slowed the server down.
@@ -56,11 +59,15 @@ fn Rota.next(edit self) -> T? {
 // A line waits behind a whole crowd only if it's like the crowd's lines in all of these ways.
 pub data Caller { venue: Venue, verb: Text?, patience: Patience, sender: Text }
 
-// A ticket is woken when its turn comes. Nothing has to be given back, so a connection that ends or
-// stalls holds nobody up.
-pub type Lobby { rota: Rota<tasks.Notify> = Rota {}, waiting: Set<tasks.Notify> = Set() }
+// A ticket is woken when its turn comes. It needn't be used, so a connection that ends or stalls
+// holds nobody up.
+pub type Lobby {
+  rota: Rota<tasks.Notify> = Rota {},
+  waiting: Set<tasks.Notify> = Set(),
+  underway: Set<tasks.Notify> = Set(),
+}
 
-pub shared port Turns = Lobby { enter, is_waiting, is_empty, call_next }
+pub shared port Turns = Lobby { enter, is_waiting, is_empty, call_next, begin, finish, has_room }
 
 pub fn Lobby.new() -> Lobby { Lobby {} }
 
@@ -85,6 +92,20 @@ fn Lobby.call_next(edit self) {
   ticket.wake_all()
 }
 
+fn Lobby.begin(edit self, ticket: tasks.Notify) -> Underway {
+  @underway.add(ticket)
+  Underway { ticket }
+}
+
+fn Lobby.finish(edit self, ticket: tasks.Notify) {
+  @underway.swap_remove(ticket)
+  finished.wake_all()
+}
+
+fn Lobby.has_room(self) -> Bool { @underway.size < max_underway }
+
+unique type Underway { ticket: tasks.Notify } cleanup Turns.finish(ticket)
+
 pub type Ticket { key: tasks.Notify }
 
 pub fn take_ticket(caller: Caller) -> Ticket {
@@ -95,6 +116,11 @@ pub fn take_ticket(caller: Caller) -> Ticket {
 
 pub fn Ticket.is_called_within(self, timeout: Duration) -> Bool {
   @key.wait_until(timeout, () => not Turns.is_waiting(@key))
+}
+
+pub inline fn Ticket.carry_out(self, work: fn() -> Text) -> Text {
+  _underway = Turns.begin(@key)
+  work()
 }
 
 // Calls tickets until it's canceled.
@@ -111,6 +137,9 @@ pub fn run() {
 fn call_for_a_spell() {
   end = Clock.monotonic() + spell
   while Clock.monotonic() < end {
+    // Changes mustn't pile up in the store, whose line isn't fair. But if the disk is stuck,
+    // players can still look and listen.
+    _ = finished.wait_until(max_hold, () => Turns.has_room())
     for _ in 0..turns_at_once { Turns.call_next() }
     if Turns.is_empty() or tasks.sleep(0s) is not :woke { return }
   }

@@ -66,6 +66,28 @@ test "a player on a quiet moor doesn't wait for every crowded one" with Turns = 
   expect not Turns.is_waiting(latecomer.key)
 }
 
+test "while saves are stuck, few of a crowd join them, and others still get a turn"
+    with Turns = Lobby() {
+  tasks.cancel_when(
+    () => {
+      _ = tasks.sleep(200ms)
+      latecomer = take_ticket(Caller { ..one_of_a_crowd, verb: "look" })
+      expect latecomer.is_called_within(200ms) and not Turns.is_empty()
+      _ = tasks.sleep(1m)
+      expect Turns.is_empty() and Turns.has_room()
+    },
+    () => {
+      _ = tasks.all(run, () => tasks.each_index(200, _ => save_slowly()))
+    },
+  )
+}
+
+fn save_slowly() {
+  ticket = take_ticket(one_of_a_crowd)
+  expect ticket.is_called_within(forever)
+  _ = ticket.carry_out(() => "{tasks.sleep(1s)}")
+}
+
 test "a paste uses up a connection's patience, and a line a second restores it" {
   var patience: Patience = each(0..=max_patience)
   for _ in 0..4 { patience = after_pause(patience, 10ms) }
