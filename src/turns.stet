@@ -9,7 +9,7 @@ const rest = 10ms
 const max_underway = 64
 const max_hold = 100ms
 const short_pause = 250ms
-const max_patience = 4
+const max_patience = 6
 const arrived = tasks.Notify.new()
 const finished = tasks.Notify.new()
 
@@ -19,8 +19,9 @@ pub type Patience = Int where 0 <= it <= max_patience
 
 pub const newcomers_patience: Patience = 2
 
+// A pause counts double, since one slow answer leaves a steady typist no time to pause.
 pub fn after_pause(patience: Patience, pause: Duration) -> Patience {
-  if pause < short_pause { max(patience - 1, 0) } else { min(patience + 1, max_patience) }
+  if pause < short_pause { max(patience - 1, 0) } else { min(patience + 2, max_patience) }
 }
 
 // Those who are waiting, in groups within groups. At each level, the groups take turns, so one of

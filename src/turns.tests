@@ -90,8 +90,12 @@ fn save_slowly() {
 
 test "a paste uses up a connection's patience, and a line a second restores it" {
   var patience: Patience = each(0..=max_patience)
-  for _ in 0..4 { patience = after_pause(patience, 10ms) }
+  for _ in 0..6 { patience = after_pause(patience, 10ms) }
   expect patience == 0
   for _ in 0..4 { patience = after_pause(patience, 900ms) }
   expect patience == max_patience
+}
+
+test "a steady typist keeps some patience after one slow answer" {
+  expect after_pause(after_pause(0, 1s), 0s) > 0
 }
