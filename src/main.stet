@@ -43,8 +43,8 @@ fn serve(address: net.Address) {
 }
 
 // The exit code is 2 for a bad option, 3 if the data is in use, 4 if it's damaged, and 1 for any
-// other failure.
-fn main() {
+// other failure. This is public so that the tests in src/scenes can run it.
+pub fn main() {
   system.private_file_modes()
   options = cli.read<Options>("gale-organ")
   data: Path = options.data?.path() else "data"

@@ -19,29 +19,13 @@ import ./view
 import ./weather
 import ./why
 import ./wording
+import ./scenes/helpers {
+  ann_raises_a_pipe, anns_pipe_removed, beat_of, exchange, first_line, found, greeting, guests_only,
+  had_anns_pipe, hang_up, hear, heard_after, is_anns, is_refusal, join, keepers_only, lengths,
+  not_joined, score_lines, send, tune, with_server, with_server_on_disk,
+}
 
 with scenarios
-
-fn with_server(scenario: fn()) {
-  scenarios.run(main, settings: ["--listen", "127.0.0.1:8090"], scenario)
-}
-
-const greeting = "The Gale Organ. Wind is crossing the moor. Type help to begin.\n"
-
-// Returns what arrives on the named connection, which stays open, after `text` is sent on it.
-fn exchange(connection: Str, text: Str) -> Text {
-  reply = scenarios.write_bytes_until(connection, text, 10s, so_far => so_far.bytes() != greeting)
-  reply.bytes().utf8_lossy().trim_prefix(greeting).trim_end()
-}
-
-fn send(connection: Str, line: Str) -> Text { exchange(connection, "{line}\n") }
-
-// Joins on a connection of the same name, and returns the line to come back with.
-fn join(name: Str) -> Text {
-  reply = send(name, "join {name}")
-  expect reply.starts_with("Welcome, {name}.")
-  reply.lines()[1].trim()
-}
 
 // ## Connections
 
@@ -330,13 +314,6 @@ test "on a failing disk, only a new name gets a key, and a builder keeps the nam
 
 // ## Building
 
-fn first_line(connection: Str, line: Str) -> Text { send(connection, line).cut('\n').0 }
-
-const had_anns_pipe =
-  "Before, 3:5 on the common had ann's open pipe of 780 mm, lowest note A3 (219.9 Hz)."
-
-const anns_pipe_removed = "3:5 is now bare.\n{had_anns_pipe}"
-
 test "a builder raises, caps, replaces and removes" {
   with_server(() => {
     expect send("ann", "pipe 3:5 A3") == "! To build, first take a name: join NAME"
@@ -392,22 +369,12 @@ test "nobody can change another builder's pipe" {
   })
 }
 
-const not_joined = "! To build, first take a name: join NAME"
-const is_anns = "! That's ann's, so you can't change it."
-
-// Gives ann a pipe at 3:5, and returns her line to come back with.
-fn ann_raises_a_pipe() -> Text {
-  come_back = join("ann")
-  expect send("ann", "pipe 3:5 A3").starts_with("3:5 now has ann's")
-  come_back
-}
-
 test "a refused join leaves a stranger without a name, and a builder with their own" {
   with_server(() => {
     _ = ann_raises_a_pipe()
     _ = join("bob")
     for attempt in ["join ann", "join ANN", "join ann two keys"] {
-      for connection in ["stranger", "bob"] { expect send(connection, attempt).starts_with("! ") }
+      for connection in ["stranger", "bob"] { expect is_refusal(send(connection, attempt)) }
       expect send("stranger", "remove 3:5") == not_joined
       expect send("bob", "remove 3:5") == is_anns
     }
@@ -557,34 +524,21 @@ test "the score is the same after a power failure, whatever order the moor was b
   with_server(() => {
     _ = join("ann")
     for line in ["pipe 3:1 A3", "pipe 1:1 A3", "pipe 1:3 C4"] { _ = send("ann", line) }
-    before = send("ann", "score")
-    expect before.lines()[3].ends_with("| A3 1:1, A3 3:1")
-    expect before.lines()[5].ends_with("| C4 1:3")
+    before = score_lines("ann")
+    expect before[0].ends_with("| A3 1:1, A3 3:1")
+    expect before[2].ends_with("| C4 1:3")
 
     power_loss()
     start([])
-    expect send("later", "score") == before
+    expect score_lines("later") == before
   })
 }
-
-// Returns the next `count` lines, or more if they arrive together.
-fn hear(connection: Str, count: Int) -> List<Text> {
-  reply = scenarios.write_bytes_until(
-    connection,
-    "",
-    1m,
-    so_far => so_far.bytes().count(byte => byte == '\n') >= count,
-  )
-  reply.bytes().utf8_lossy().lines().map(line => "{line}")
-}
-
-fn beat_of(line: Str) -> Int { line[..2].trim().to_int() else panic("that isn't a beat") }
 
 test "listeners get the score two beats a second, and the same in each cycle" {
   with_server(() => {
     _ = join("ann")
     for line in ["pipe 4:3 A3", "pipe 4:30 D3 capped", "pipe 8:9 E4"] { _ = send("ann", line) }
-    written = send("ann", "score").lines()[3..].map(line => "{line}")
+    written = score_lines("ann")
 
     names: List<Text> = ["bob", "cy"]
     since = checkpoint()
@@ -660,7 +614,7 @@ test "a visitor who asks about any beat is told what the score has on it" {
   with_server(() => {
     _ = join("ann")
     _ = send("ann", "pipe 4:9 A3")
-    for index, line in send("visitor", "score").lines()[3..] {
+    for index, line in score_lines("visitor") {
       story = send("visitor", "why 4:9 {index + 1}")
       expect story.contains("on beat {index + 1}")
       expect story.contains("It sounds A3 (") == line.ends_with("| A3 4:9")
@@ -670,21 +624,6 @@ test "a visitor who asks about any beat is told what the score has on it" {
 }
 
 // ## Founding and visiting
-
-// Each beat of the score that isn't silent, as in "3 C4 1:3".
-fn tune(connection: Str) -> List<Text> {
-  lines = send(connection, "score").lines()[3..].map(line => "{line}")
-  expect lines.size == 32
-  lines.flat_map(line => labels_in(line).map(label => "{beat_of(line)} {label}"))
-}
-
-fn is_refused(connection: Str, line: Str) -> Bool { send(connection, line).starts_with("! ") }
-
-fn found(keeper: Str) -> Text {
-  come_back = join(keeper)
-  expect send(keeper, "found") == "You're on {keeper}'s moor."
-  come_back
-}
 
 // The last program without founded moors wrote this on 7 January 2027, when ann, bob and cy joined
 // and ann typed `pipe 1:1 D4`.
@@ -699,8 +638,6 @@ const old_keys: Map<Text, Text> = Map.of_pairs([
 fn come_back_with_old_key(name: Str) {
   expect send(name, "join {name} {old_keys[name]}") == "Welcome back, {name}."
 }
-
-const keepers_only = "! Only a keeper may do that, on their own moor."
 
 fn the_old_moor_is_the_common() {
   expect send("ann", "found") == not_joined
@@ -730,7 +667,7 @@ fn ann_sets_the_wind() {
     == commons_weather.replace("1  b...............b", "1  b...p...s........")
   expect send("ann", "why 1:3 11").contains("A squall of 40 knots enters on beat 9,")
   for line in ["gusts 9 b", "gusts 1 bx", "gusts 1 {"b".repeat(33)}"] {
-    expect is_refused("ann", line)
+    expect is_refusal(send("ann", line))
   }
 
   expect send("ann", "gusts 1 .").ends_with(" at 1:3 now never sounds.")
@@ -762,21 +699,19 @@ fn ann_builds_a_tune() -> List<Text> {
 
   expect written.size == 28 and tune("ann") == written
   expect send("ann", "moors") == "ann 28"
-  for step in 1..=5 { expect not is_refused("ann", "shutter 8:{step} 100") }
+  for step in 1..=5 { expect not is_refusal(send("ann", "shutter 8:{step} 100")) }
   expect send("ann", "moors") == "ann 33"
   written
 }
-
-const guests_only = "! Only this moor's keeper and guests may change it."
 
 fn bob_is_a_guest(whole_tune: [Text]) {
   expect send("bob", "visit ann") == "You're on ann's moor."
   expect tune("bob") == whole_tune
   expect send("bob", "shutter 2:1 0") == guests_only
   for name in ["cy", "bob"] { expect send("ann", "invite {name}") == "{name} is a guest." }
-  for name in ["nobody", "ann", "bob"] { expect is_refused("ann", "invite {name}") }
+  for name in ["nobody", "ann", "bob"] { expect is_refusal(send("ann", "invite {name}")) }
   expect send("bob", "visit ann") == "You're on ann's moor. Guests: bob, cy."
-  expect not is_refused("bob", "shutter 2:1 0")
+  expect not is_refusal(send("bob", "shutter 2:1 0"))
   expect tune("bob") == whole_tune[..7] + whole_tune[14..]
   expect send("bob", "remove 1:1") == is_anns
   for line in ["gusts 1 G", "dismiss cy"] { expect send("bob", line) == keepers_only }
@@ -785,7 +720,7 @@ fn bob_is_a_guest(whole_tune: [Text]) {
 
 fn bob_is_dismissed(whole_tune: [Text]) {
   expect send("ann", "dismiss bob") == "bob is no longer a guest."
-  for name in ["nobody", "ann", "bob"] { expect is_refused("ann", "dismiss {name}") }
+  for name in ["nobody", "ann", "bob"] { expect is_refusal(send("ann", "dismiss {name}")) }
   for line in ["remove 2:1", "pipe 5:1 C4"] { expect send("bob", line) == guests_only }
   expect send("bob", "look 2")
     .contains("bob's shutter, 0% open\n      a ruin, which the keeper or a guest may remove\n")
@@ -832,7 +767,7 @@ fn eight_days_pass() {
 
 test "a server that had one moor gains another" {
   files: List<(Str, [u8])> = [("data/state.1", old_journal)]
-  scenarios.run(main, settings: ["--listen", "127.0.0.1:8090"], files: files, () => {
+  with_server_on_disk(files, () => {
     scenarios.move_clock(
       (time.parse("2027-01-08T00:00:00Z") else panic("that's a date")) - Clock.now()
     )
@@ -868,12 +803,6 @@ test "a builder who founds on several connections at once gets one moor" {
   })
 }
 
-// Sends a listener's line, and returns all that they get in the next two seconds.
-fn heard_after(connection: Str, line: Str) -> List<Text> {
-  reply = scenarios.write_bytes_until(connection, "{line}\n", 2s, _ => false)
-  reply.bytes().utf8_lossy().lines().map(heard => "{heard}")
-}
-
 test "a listener who moves keeps the beat, and gets only the new moor's score and later news" {
   with_server(() => {
     _ = found("ann")
@@ -890,9 +819,9 @@ test "a listener who moves keeps the beat, and gets only the new moor's score an
     _ = send("ann", "shutter 8:1 50")
     heard.append(heard_after("cy", ""))
 
-    anns_score = send("ann", "score").lines()[3..].map(line => "{line}")
+    anns_score = score_lines("ann")
     var beat = beat_of(heard[0]) - 1, last_move = ""
-    for line in heard.filter(line => not line.starts_with("* ") and not line.starts_with("! ")) {
+    for line in heard.filter(line => not line.starts_with("* ") and not is_refusal(line)) {
       if line.starts_with("You're on") {
         last_move = line
         continue
@@ -917,7 +846,7 @@ test "a listener who moves keeps the beat, and gets only the new moor's score an
 fn ann_hosts_bob() -> Text {
   come_back = found("ann")
   _ = join("bob")
-  for line in ["pipe 3:5 A3", "invite bob"] { expect not is_refused("ann", line) }
+  for line in ["pipe 3:5 A3", "invite bob"] { expect not is_refusal(send("ann", line)) }
   _ = send("bob", "visit ann")
   come_back
 }
@@ -980,7 +909,7 @@ test "whatever fails, a confirmed change to a founded moor is kept, and a refuse
     is_kept = send("later", query).contains(sign)
     if reply.contains("nothing has changed") {
       expect not is_kept
-    } else if not reply.is_empty() and not reply.starts_with("! ") {
+    } else if not reply.is_empty() and not is_refusal(reply) {
       expect is_kept
     }
   })
@@ -991,13 +920,6 @@ test "whatever fails, a confirmed change to a founded moor is kept, and a refuse
 // The last program without `transpose` wrote this, with the same names and keys as `old_journal`.
 // The common is bare, and ann's moor has her `phrases`, and shutters in lane 8.
 const journal_with_tune: [u8] = embed "../test/data/before_transposing.journal"
-
-// The lengths of a lane's pipes, as `look` gives them.
-fn lengths(connection: Str, lane: Lane) -> List<Int> {
-  send(connection, "look {lane}")
-    .lines()
-    .filter_map(line => (try line.cut_text(" pipe of ").1).cut(' ').0.to_int())
-}
 
 const lengths_in_c: List<Int> = [656, 656, 438, 438, 390, 390, 438]
 
@@ -1054,7 +976,7 @@ fn a_note_out_of_range_stops_the_lane() {
 fn senseless_transpositions_are_refused() {
   expect send("ann", "transpose 8 1") == "! Lane 8 has no pipes."
   for arguments in ["9 1", "1 0", "1 13", "1 -13", "1 1.5", "1"] {
-    expect is_refused("ann", "transpose {arguments}")
+    expect is_refusal(send("ann", "transpose {arguments}"))
   }
 
   _ = send("stranger", "visit ann")
@@ -1096,7 +1018,7 @@ fn the_new_keys_outlast_a_crash() {
 
 test "a tune that an older program saved is put into other keys" {
   files: List<(Str, [u8])> = [("data/state.0", journal_with_tune)]
-  scenarios.run(main, settings: ["--listen", "127.0.0.1:8090"], files: files, () => {
+  with_server_on_disk(files, () => {
     come_back_with_old_key("ann")
     _ = send("ann", "visit ann")
     ann_goes_up_a_tone_and_back()
@@ -1129,7 +1051,7 @@ test "nobody can transpose another builder's pipe, until it's a ruin" {
 fn ann_raises_a_chord(visit: Str) -> Text {
   come_back = found("ann")
   for line in [visit, "pipe 4:1 C4", "pipe 4:9 E4", "pipe 4:17 G4"] {
-    expect not is_refused("ann", line)
+    expect not is_refusal(send("ann", line))
   }
 
   come_back
@@ -1171,7 +1093,7 @@ test "a pipe that's raised just as someone else transposes its lane is left alon
     _ = join("bob")
     lines: List<(Text, Text)> = [("bob", "pipe 3:9 C4"), ("ann", "transpose 3 12")]
     replies = simulate(only: [], () => tasks.map(lines, ((name, line)) => send(name, line)))
-    expect lengths("ann", 3) == [if replies[1].starts_with("! ") { 780 } else { 390 }, 656]
+    expect lengths("ann", 3) == [if is_refusal(replies[1]) { 780 } else { 390 }, 656]
   })
 }
 
@@ -1203,7 +1125,7 @@ test "a listener hears each chord in one key, which is the one that the news las
 fn dee_pastes(connection: Str) -> List<Text> {
   lines: List<Text> = ["found", "gusts 5 b", "pipe 5:1 C4"]
   replies = lines.map(line => send(connection, line))
-  expect replies.all(reply => not reply.starts_with("! ") and not reply.contains("Before"))
+  expect replies.all(reply => not is_refusal(reply) and not reply.contains("Before"))
   replies
 }
 
@@ -1246,7 +1168,7 @@ fn bob_visits_a_moor_of_gales() -> List<Text> {
   }
 
   _ = send("bob", "visit ann")
-  send("ann", "score").lines()[3..].map(line => "{line}")
+  score_lines("ann")
 }
 
 // Bob listens, and reads nothing for that long. He has to get each beat in order, up to the
@@ -1464,13 +1386,6 @@ fn Model.keeper_at_home(self, player: Player) -> Player? {
   if @visiting.get(player) == name { name } else { none }
 }
 
-fn hang_up(connection: Str) {
-  _ = write_bytes(connection, "", 10ms)  // A scene can only close a connection that it has opened.
-  scenarios.close(connection)
-}
-
-fn expect_refusal(reply: Str) { expect reply.starts_with("! ") }
-
 // Takes the action on both the server and the model, and compares their answers.
 fn Model.play(edit self, action: Action) {
   match action {
@@ -1509,7 +1424,8 @@ fn Model.play(edit self, action: Action) {
     }
     :found(player) => {
       reply = send(player.name, "found")
-      name = @joined_as.get(player) else return expect_refusal(reply)
+      expect is_refusal(reply) == not @joined_as.has(player)
+      name = @joined_as.get(player) else return
       if not @moors.has(name) { @moors[name] = Moor {} }
       @visiting[player] = name
       @note_activity(name)
@@ -1521,35 +1437,44 @@ fn Model.play(edit self, action: Action) {
         expect reply == @arrival(keeper)
         if keeper is some(host) { @visiting[player] = host } else { @visiting.swap_remove(player) }
       } else {
-        expect_refusal(reply)
+        expect is_refusal(reply)
       }
     }
     :set_gusts(player, wind) => {
       reply = send(player.name, "gusts 3 {wind.symbols}")
-      keeper = @keeper_at_home(player) else return expect_refusal(reply)
-      symbols = wind.symbols.pad_end(32, '.')
-      expect reply.lines()[0] == "Lane 3 now has {symbols}"
-      for index, edit gust in @moors[keeper].weather.patterns[2] {
-        gust = weather.Gust.all.first_where(each => each.symbol[0] == symbols[index])
-      }
+      if @keeper_at_home(player) is some(keeper) {
+        symbols = wind.symbols.pad_end(32, '.')
+        expect reply.lines()[0] == "Lane 3 now has {symbols}"
+        for index, edit gust in @moors[keeper].weather.patterns[2] {
+          gust = weather.Gust.all.first_where(each => each.symbol[0] == symbols[index])
+        }
 
-      @note_activity(keeper)
+        @note_activity(keeper)
+      } else {
+        expect is_refusal(reply)
+      }
     }
     :invite(player, guest) => {
       reply = send(player.name, "invite {guest.name}")
-      keeper = @keeper_at_home(player) else return expect_refusal(reply)
-      if not @keys.has(guest) or @is_welcome(keeper, guest.name) { return expect_refusal(reply) }
-      expect reply == "{guest.name} is a guest."
-      @guests.add((keeper, guest.name))
-      @note_activity(keeper)
+      if @keeper_at_home(player) is some(keeper)
+          and @keys.has(guest)
+          and not @is_welcome(keeper, guest.name) {
+        expect reply == "{guest.name} is a guest."
+        @guests.add((keeper, guest.name))
+        @note_activity(keeper)
+      } else {
+        expect is_refusal(reply)
+      }
     }
     :dismiss(player, guest) => {
       reply = send(player.name, "dismiss {guest.name}")
-      keeper = @keeper_at_home(player) else return expect_refusal(reply)
-      if not @guests.has((keeper, guest.name)) { return expect_refusal(reply) }
-      expect reply == "{guest.name} is no longer a guest."
-      @guests.swap_remove((keeper, guest.name))
-      @note_activity(keeper)
+      if @keeper_at_home(player) is some(keeper) and @guests.has((keeper, guest.name)) {
+        expect reply == "{guest.name} is no longer a guest."
+        @guests.swap_remove((keeper, guest.name))
+        @note_activity(keeper)
+      } else {
+        expect is_refusal(reply)
+      }
     }
     :hang_up(player) => {
       hang_up(player.name)
@@ -1600,7 +1525,7 @@ fn Model.expect_same_moor(self, keeper: Player?) {
       == view.lane_details(venue, built, lane, work => @is_ruin(keeper, work))
   }
 
-  expect send("visitor", "score").lines()[3..].map(line => labels_in(line)) == modeled_labels(built)
+  expect score_lines("visitor").map(line => labels_in(line)) == modeled_labels(built)
   if built.pipe_at(at(3, 5)) is not none {
     expect send("visitor", "why 3:5") == why.whole_cycle(built, at(3, 5))
     expect send("visitor", "why 3:5 21") == why.one_beat(built, at(3, 5), 21)

@@ -1,0 +1,111 @@
+// What the scenes share. A scene is a test that runs the real main on a simulated network, disk and
+// clock. Each connection has a name, opens when it's first used, and stays open.
+import server/scenarios { write_bytes }
+import ../main
+import ../score { labels_in }
+import ../square { Lane }
+
+// ## The server
+
+pub fn with_server(scene: fn()) { with_server_on_disk([], scene) }
+
+// The disk starts with these files, each a path and its contents.
+pub fn with_server_on_disk(files: [(Str, [u8])], scene: fn()) {
+  scenarios.run(main.main, settings: ["--listen", "127.0.0.1:8090"], files: files, scene)
+}
+
+// ## Replies
+
+pub const greeting = "The Gale Organ. Wind is crossing the moor. Type help to begin.\n"
+pub const not_joined = "! To build, first take a name: join NAME"
+pub const is_anns = "! That's ann's, so you can't change it."
+pub const keepers_only = "! Only a keeper may do that, on their own moor."
+pub const guests_only = "! Only this moor's keeper and guests may change it."
+
+pub fn is_refusal(reply: Str) -> Bool { reply.starts_with("! ") }
+
+// ## Typing and hearing
+
+// Returns what arrives after `text` is sent.
+pub fn exchange(connection: Str, text: Str) -> Text {
+  reply = scenarios.write_bytes_until(connection, text, 10s, so_far => so_far.bytes() != greeting)
+  reply.bytes().utf8_lossy().trim_prefix(greeting).trim_end()
+}
+
+pub fn send(connection: Str, line: Str) -> Text { exchange(connection, "{line}\n") }
+
+pub fn first_line(connection: Str, line: Str) -> Text { send(connection, line).cut('\n').0 }
+
+// Returns the next `count` lines, or more if they arrive together.
+pub fn hear(connection: Str, count: Int) -> List<Text> {
+  reply = scenarios.write_bytes_until(
+    connection,
+    "",
+    1m,
+    so_far => so_far.bytes().count(byte => byte == '\n') >= count,
+  )
+  reply.bytes().utf8_lossy().lines().map(line => "{line}")
+}
+
+// Sends a listener's line, and returns all that they get in the next two seconds.
+pub fn heard_after(connection: Str, line: Str) -> List<Text> {
+  reply = scenarios.write_bytes_until(connection, "{line}\n", 2s, _ => false)
+  reply.bytes().utf8_lossy().lines().map(heard => "{heard}")
+}
+
+pub fn hang_up(connection: Str) {
+  _ = write_bytes(connection, "", 10ms)  // A scene can only close a connection that it has opened.
+  scenarios.close(connection)
+}
+
+// ## Reading the moor where a connection is
+
+// The score's line for each beat, without its heading.
+pub fn score_lines(connection: Str) -> List<Text> {
+  lines = send(connection, "score").strip_prefix("{score.heading}\n")?.lines()
+    else panic("a score begins with its heading")
+  expect lines.size == 32
+  lines.map(line => "{line}")
+}
+
+pub fn beat_of(line: Str) -> Int { line[..2].trim().to_int() else panic("that isn't a beat") }
+
+// Each sound in the score, with its beat, as in "3 C4 1:3".
+pub fn tune(connection: Str) -> List<Text> {
+  score_lines(connection).flat_map(line => labels_in(line).map(label => "{beat_of(line)} {label}"))
+}
+
+// The lengths of a lane's pipes, as `look` gives them.
+pub fn lengths(connection: Str, lane: Lane) -> List<Int> {
+  send(connection, "look {lane}")
+    .lines()
+    .filter_map(line => (try line.cut_text(" pipe of ").1).cut(' ').0.to_int())
+}
+
+// ## Setting a scene
+
+// Joins on a connection of the same name, and returns the line to come back with.
+pub fn join(name: Str) -> Text {
+  reply = send(name, "join {name}")
+  expect reply.starts_with("Welcome, {name}.")
+  reply.lines()[1].trim()
+}
+
+// Like `join`, and then founds a moor.
+pub fn found(keeper: Str) -> Text {
+  come_back = join(keeper)
+  expect send(keeper, "found") == "You're on {keeper}'s moor."
+  come_back
+}
+
+// Gives ann a pipe at 3:5 on the common, and returns her line to come back with.
+pub fn ann_raises_a_pipe() -> Text {
+  come_back = join("ann")
+  expect send("ann", "pipe 3:5 A3").starts_with("3:5 now has ann's")
+  come_back
+}
+
+pub const had_anns_pipe =
+  "Before, 3:5 on the common had ann's open pipe of 780 mm, lowest note A3 (219.9 Hz)."
+
+pub const anns_pipe_removed = "3:5 is now bare.\n{had_anns_pipe}"
