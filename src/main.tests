@@ -6,134 +6,14 @@ import time
 import server/scenarios {
   checkpoint, power_loss, send_sigterm, set_disk_fault, start, wait, write_bytes,
 }
-import ./command
 import ./score { labels_in }
 import ./scenes/helpers {
-  ann_raises_a_pipe, anns_pipe_removed, beat_of, exchange, first_line, found, greeting, guests_only,
-  had_anns_pipe, hang_up, hear, heard_after, is_anns, is_refusal, join, keepers_only, lengths,
-  not_joined, score_lines, send, tune, with_server, with_server_on_disk,
+  ann_raises_a_chord, ann_raises_a_pipe, anns_pipe_removed, beat_of, exchange, first_line, found,
+  greeting, guests_only, had_anns_pipe, hang_up, hear, heard_after, is_anns, is_refusal, join,
+  keepers_only, lengths, not_joined, send, tune, with_server, with_server_on_disk,
 }
 
 with scenarios
-
-// ## Connections
-
-test "a player is greeted, and can type in capitals and end lines as telnet does" {
-  with_server(() => {
-    expect write_bytes("ann", "", 1s).bytes() == greeting
-    expect exchange("ann", "\r\n  HELP \r\n").contains("join NAME [KEY]")
-    reply = write_bytes("ann", "quit\nhelp\n", 1s)
-    expect reply.bytes() == "The wind plays on without you.\n" and reply.is_closed()
-  })
-}
-
-test "a client that opens with something else is closed, but a later slip is forgiven" {
-  with_server(() => {
-    expect exchange("stranger", "EHLO there\njoin ann\n")
-      == "! That isn't a command. Connect again, and begin with help."
-    _ = join("ann")
-    expect send("ann", "dance") == "! That isn't a command. Type help for a list."
-    expect send("ann", "join") == "! Type it as: join NAME [KEY]"
-    expect send("ann", "x".repeat(300)) == "! That line is too long. Goodbye."
-  })
-}
-
-const byte_order_mark: List<u8> = [239, 187, 191]
-const telnet_options: List<u8> = [255, 251, 31, 255, 253, 3]
-
-test "a client that opens with a byte order mark or telnet's options gets the help" {
-  lead: List<u8> = each(byte_order_mark, telnet_options, concat([telnet_options, "\r\n"]))
-  with_server(() => {
-    expect write_bytes("ann", concat([lead, "help\n"]), 1s).bytes()
-      == "{greeting}{command.help()}\n"
-  })
-}
-
-test "telnet's options don't excuse a first line that isn't a command" {
-  rest = each("dance\n", "\ndance\n", "POST / HTTP/1.1\r\nHost: a\r\n\r\n")
-  with_server(() => {
-    reply = write_bytes("stranger", concat([telnet_options, rest, "join ann\n"]), 1s)
-    expect reply.bytes()
-      == "{greeting}! That isn't a command. Connect again, and begin with help.\n"
-    expect reply.is_closed()
-    _ = join("ann")
-  })
-}
-
-type TelnetVerb = u8 where 251 <= it <= 254
-type TelnetOption = u8 where it != 10 and it != 13
-
-// What a client may send that its player didn't type.
-type Untyped = mark | option(TelnetVerb, TelnetOption)
-type UntypedRun = List<Untyped> where it.size <= 80
-
-fn bytes_of(run: [Untyped]) -> List<u8> {
-  var bytes = List<u8>()
-  for untyped in run {
-    match untyped {
-      :mark => bytes.extend(byte_order_mark)
-      :option(verb, option) => bytes.extend([255, verb, option])
-    }
-  }
-
-  bytes
-}
-
-test "whatever marks and options begin its lines, a client gets the same replies" (
-  runs: [UntypedRun; 5],
-) {
-  lines: List<Text> = ["\r\n", "weather\n", " \n", "dance\n", " look 1\r\n"]
-  var sent = List<u8>()
-  for index, line in lines { sent.append(concat([bytes_of(runs[index]), line])) }
-  with_server(() => {
-    expect write_bytes("telnet", sent, 1s).bytes() == write_bytes("nc", lines.join(""), 1s).bytes()
-  })
-}
-
-test "only whole marks and options are ignored, and only at the start of a line" {
-  lead: List<u8> = each(
-    [255, 250, 31],
-    [255, 255, 31],
-    [255, 251, 13],
-    [255, 251],
-    [239, 187],
-    [' ', 239, 187, 191],
-  )
-  with_server(() => {
-    _ = send("ann", "hush")
-    expect write_bytes("ann", concat([lead, "hush\n"]), 1s).bytes()
-      == "! That isn't a command. Type help for a list.\n"
-  })
-}
-
-test "marks and options count toward a line's 256 bytes" {
-  lead = bytes_of(List.filled(84, each(Untyped.mark, Untyped.option(254, ' '))))
-  with_server(() => {
-    expect write_bytes("ann", concat([lead, "hush\n"]), 1s).bytes() == "{greeting}Hushed.\n"
-    expect write_bytes("ann", concat([lead, "hush \n"]), 1s).bytes()
-      == "! That line is too long. Goodbye.\n"
-  })
-}
-
-test "a shutdown doesn't wait for an idle player or a listener" {
-  with_server(() => {
-    _ = join("ann")
-    _ = send("bob", "listen")
-    since = checkpoint()
-    send_sigterm()
-    expect since.exit_codes() == [0]
-    expect checkpoint().at - since.at < 1000
-  })
-}
-
-test "anyone can see the weather" {
-  with_server(() => {
-    chart = send("visitor", "weather").lines()
-    expect chart[1] == "  beat    1       9       17      25"
-    expect chart[3] == "  lane 2  b.......p.......s.......p......."
-    expect chart.last() == "In knots: p puff 16, b breeze 26, s squall 40, G gale 58."
-  })
-}
 
 // ## Joining
 
@@ -507,111 +387,6 @@ test "a crash during a paste leaves at most one order saved but not confirmed" (
   })
 }
 
-// ## The score
-
-test "the score is the same after a power failure, whatever order the moor was built in" {
-  with_server(() => {
-    _ = join("ann")
-    for line in ["pipe 3:1 A3", "pipe 1:1 A3", "pipe 1:3 C4"] { _ = send("ann", line) }
-    before = score_lines("ann")
-    expect before[0].ends_with("| A3 1:1, A3 3:1")
-    expect before[2].ends_with("| C4 1:3")
-
-    power_loss()
-    start([])
-    expect score_lines("later") == before
-  })
-}
-
-test "listeners get the score two beats a second, and the same in each cycle" {
-  with_server(() => {
-    _ = join("ann")
-    for line in ["pipe 4:3 A3", "pipe 4:30 D3 capped", "pipe 8:9 E4"] { _ = send("ann", line) }
-    written = score_lines("ann")
-
-    names: List<Text> = ["bob", "cy"]
-    since = checkpoint()
-    heard = tasks.map(names, name => {
-      expect send(name, "listen").starts_with("Listening.")
-      hear(name, 96)
-    })
-
-    expect 47_500 <= checkpoint().at - since.at <= 48_500
-
-    expect heard[0].size == 96 and heard[0] == heard[1]
-    first = beat_of(heard[0][0]) - 1
-    for index, line in heard[0] { expect line == written[(first + index) % 32] }
-  })
-}
-
-test "a listener hears a new pipe, keeps the beat when the date changes, and can hush" {
-  with_server(() => {
-    _ = join("ann")
-    _ = send("bob", "listen")
-    last = beat_of(hear("bob", 1)[0])
-    _ = send("ann", "pipe 1:9 A3")
-    scenarios.move_clock(-1h)
-
-    heard = hear("bob", 33)
-    expect heard[0] == "* 1:9 now has ann's open pipe of 780 mm, lowest note A3 (219.9 Hz)."
-    beats = heard[1..]
-    expect beat_of(beats[0]) == last + 1
-    expect beats.filter(line => line.ends_with("A3 1:9")).map(line => beat_of(line)) == [9, 25]
-
-    expect send("bob", "hush") == "Hushed."
-    expect write_bytes("bob", "", 5s).bytes() == ""
-  })
-}
-
-test "a silent player is let go after half an hour, but a listener stays" {
-  with_server(() => {
-    _ = send("idler", "help")
-    _ = send("listener", "listen")
-    for _ in 0..4 {
-      wait(8m)
-      expect not write_bytes("listener", "", 1s).is_closed()
-    }
-
-    expect exchange("idler", "") == "! You've been quiet for a long time. Goodbye."
-  })
-}
-
-test "even a listener is let go after leaving a line unfinished for five minutes" {
-  with_server(() => {
-    _ = send("bob", "listen")
-    _ = write_bytes("bob", "wh", 1s)
-    wait(4m)
-    expect not write_bytes("bob", "", 1s).is_closed()
-    wait(2m)
-    expect exchange("bob", "").ends_with("! You've been quiet for a long time. Goodbye.")
-  })
-}
-
-test "a listener can ask who silenced a pipe" {
-  with_server(() => {
-    for name in ["ann", "bob"] { _ = join(name) }
-    _ = send("ann", "pipe 1:9 A3")
-    _ = send("bob", "shutter 1:4 25")
-    _ = send("cy", "listen")
-    expect send("cy", "why 1:9").contains("It's sheltered by 1:4.")
-    expect send("cy", "why 1:9 25").contains("1:4   bob's shutter takes 20, leaving 6\nIt's silent")
-    expect send("cy", "why 1:4").contains("! There's no pipe at 1:4.")
-  })
-}
-
-test "a visitor who asks about any beat is told what the score has on it" {
-  with_server(() => {
-    _ = join("ann")
-    _ = send("ann", "pipe 4:9 A3")
-    for index, line in score_lines("visitor") {
-      story = send("visitor", "why 4:9 {index + 1}")
-      expect story.contains("on beat {index + 1}")
-      expect story.contains("It sounds A3 (") == line.ends_with("| A3 4:9")
-      expect story.contains("It sounds A4 (") == line.ends_with("| A4^2 4:9")
-    }
-  })
-}
-
 // ## Founding and visiting
 
 // The last program without founded moors wrote this on 7 January 2027, when ann, bob and cy joined
@@ -789,45 +564,6 @@ test "a builder who founds on several connections at once gets one moor" {
     replies = simulate(only: [], () => tasks.map_index(3, i => send("ann-{i}", "found")))
     expect replies.all(reply => reply == "You're on ann's moor.")
     expect send("visitor", "moors") == "ann 0"
-  })
-}
-
-test "a listener who moves keeps the beat, and gets only the new moor's score and later news" {
-  with_server(() => {
-    _ = found("ann")
-    _ = join("bob")
-    for step in 1..=12 { _ = send("ann", "pipe 4:{step} 100mm") }
-    _ = send("bob", "pipe 4:1 A3")
-    _ = send("cy", "join cy")
-    var heard = heard_after("cy", "listen")[4..].map(line => "{line}")
-    for move in ["visit ann", "visit", "found", "visit nobody", "visit ann"] {
-      heard.append(heard_after("cy", move))
-    }
-
-    _ = send("bob", "remove 4:1")
-    _ = send("ann", "shutter 8:1 50")
-    heard.append(heard_after("cy", ""))
-
-    anns_score = score_lines("ann")
-    var beat = beat_of(heard[0]) - 1, last_move = ""
-    for line in heard.filter(line => not line.starts_with("* ") and not is_refusal(line)) {
-      if line.starts_with("You're on") {
-        last_move = line
-        continue
-      }
-
-      beat = beat % 32 + 1
-      expect beat_of(line) == beat
-      match last_move {
-        "You're on ann's moor." => expect line == anns_score[beat - 1]
-        "You're on cy's moor." => expect labels_in(line) == []
-        else => expect labels_in(line).all(label => label.ends_with(" 4:1"))
-      }
-    }
-
-    expect heard.size > 30
-    expect heard.filter(line => line.starts_with("* "))
-      == ["* 8:1 now has ann's shutter, 50% open."]
   })
 }
 
@@ -1035,17 +771,6 @@ test "nobody can transpose another builder's pipe, until it's a ruin" {
   })
 }
 
-// Gives ann a C4, an E4 and a G4 in lane 4, on the moor that `visit` leads to. Returns her line to
-// come back with.
-fn ann_raises_a_chord(visit: Str) -> Text {
-  come_back = found("ann")
-  for line in [visit, "pipe 4:1 C4", "pipe 4:9 E4", "pipe 4:17 G4"] {
-    expect not is_refusal(send("ann", line))
-  }
-
-  come_back
-}
-
 // This runs many times, with a crash, a power loss or a bad disk at each write and sync in turn.
 test "whatever fails, a lane is transposed whole or not at all" {
   set_time_limit(120s)
@@ -1086,28 +811,6 @@ test "a pipe that's raised just as someone else transposes its lane is left alon
   })
 }
 
-test "a listener hears each chord in one key, which is the one that the news last gave" {
-  with_server(() => {
-    _ = ann_raises_a_chord("visit ann")
-    _ = send("ann", "gusts 4 {"b".repeat(32)}")
-    for line in ["visit ann", "listen"] { _ = send("bob", line) }
-    set_disk_fault(:slow(700ms))  // Beats go by during each save.
-    _ = write_bytes("ann", "transpose 4 2\ntranspose 4 -2\n".repeat(3), 10ms)
-
-    heard = hear("bob", 64)
-    expect heard.count(line => line.starts_with("* ")) == 6
-    var is_in_d = false
-    for line in heard {
-      match line {
-        "* Lane 4 is 2 semitones higher." => is_in_d = true
-        "* Lane 4 is 2 semitones lower." => is_in_d = false
-        _ if is_in_d => expect line.ends_with("| D4 4:1, F#4 4:9, A4 4:17")
-        else => expect line.ends_with("| C4 4:1, E4 4:9, G4 4:17")
-      }
-    }
-  })
-}
-
 // ## Coming home, and being told what was lost
 
 // Returns the replies to what dee pastes.
@@ -1143,92 +846,5 @@ test "a keeper who pastes their founding again goes home, and is told of all tha
     )
     expect send("again", "remove 5:1")
       == "5:1 is now bare.\nBefore, 5:1 on the common had dee's shutter, 70% open."
-  })
-}
-
-// ## Listeners who pause
-
-// Gives ann a moor whose score soon fills a connection, takes bob there, and returns that score.
-fn bob_visits_a_moor_of_gales() -> List<Text> {
-  _ = found("ann")
-  for lane in 1..=2 {
-    for step in 1..=20 { _ = send("ann", "pipe {lane}:{step} 100mm") }
-    _ = send("ann", "gusts {lane} {"G".repeat(32)}")
-  }
-
-  _ = send("bob", "visit ann")
-  score_lines("ann")
-}
-
-// Bob listens, and reads nothing for that long. He has to get each beat in order, up to the
-// present, or else be told that he missed it. Returns how many he missed.
-fn beats_missed_in(pause: Duration) -> Int {
-  written = bob_visits_a_moor_of_gales()
-  _ = send("bob", "listen")
-  last_heard = beat_of(hear("bob", 1)[0])
-  since = checkpoint()
-  wait(pause)
-
-  var heard = 0, missed = 0
-  for line in heard_after("bob", "") {
-    if line.strip_prefix("* You fell behind, and missed ") is some(rest) {
-      missed += rest.trim_suffix(" beats.").to_int() else panic("that isn't a count")
-    } else {
-      expect line == written[(last_heard + heard + missed) % 32]
-      heard += 1
-    }
-  }
-
-  expect (500 * (heard + missed) - (checkpoint().at - since.at)).abs() <= 500
-  expect send("bob", "hush").ends_with("Hushed.")
-  missed
-}
-
-test "a listener who reads nothing for ten minutes is told so, and skips to the present" {
-  with_server(() => { expect beats_missed_in(10m) > 1_000 })
-}
-
-type UnderHalfAnHour = Int where 0 <= it < 1_800
-
-test "after any pause of under half an hour, a listener has had each beat or been told of it" (
-  seconds: UnderHalfAnHour,
-) {
-  with_server(() => { _ = beats_missed_in(1s * seconds) })
-}
-
-test "one who doesn't read is let go after half an hour if they're listening, or else a minute" {
-  (lines, pause) = each(("listen\n", 31m), ("", 2m), ("listen\nhush\n", 2m))
-  with_server(() => {
-    _ = bob_visits_a_moor_of_gales()
-    _ = write_bytes("bob", "{lines}{"score\n".repeat(500)}", 0s)
-    wait(pause)
-    expect write_bytes("bob", "", 1s).is_closed()
-  })
-}
-
-test "a score that's held up partway is all from before a change, and the next is all from after" {
-  with_server(() => {
-    _ = bob_visits_a_moor_of_gales()
-    before = send("ann", "score")
-    _ = write_bytes("bob", "score\n".repeat(10), 0s)
-    _ = send("ann", "transpose 1 -2")
-    after = send("ann", "score")
-
-    received = exchange("bob", "")
-    (earlier, later) = (received.count(before), received.count(after))
-    expect earlier > 0 and later > 0 and earlier + later == 10
-  })
-}
-
-test "a shutdown doesn't wait for a listener who has paused" {
-  pause = each(10s, 2m, 10m)
-  with_server(() => {
-    _ = bob_visits_a_moor_of_gales()
-    _ = send("bob", "listen")
-    wait(pause)
-    since = checkpoint()
-    send_sigterm()
-    expect since.exit_codes() == [0]
-    expect checkpoint().at - since.at < 1000
   })
 }

@@ -109,3 +109,26 @@ pub const had_anns_pipe =
   "Before, 3:5 on the common had ann's open pipe of 780 mm, lowest note A3 (219.9 Hz)."
 
 pub const anns_pipe_removed = "3:5 is now bare.\n{had_anns_pipe}"
+
+// Gives ann a C4, an E4 and a G4 in lane 4, on the moor that `visit` leads to. Returns her line to
+// come back with.
+pub fn ann_raises_a_chord(visit: Str) -> Text {
+  come_back = found("ann")
+  for line in [visit, "pipe 4:1 C4", "pipe 4:9 E4", "pipe 4:17 G4"] {
+    expect not is_refusal(send("ann", line))
+  }
+
+  come_back
+}
+
+// Gives ann a moor whose score soon fills a connection, takes bob there, and returns that score.
+pub fn bob_visits_a_moor_of_gales() -> List<Text> {
+  _ = found("ann")
+  for lane in 1..=2 {
+    for step in 1..=20 { _ = send("ann", "pipe {lane}:{step} 100mm") }
+    _ = send("ann", "gusts {lane} {"G".repeat(32)}")
+  }
+
+  _ = send("bob", "visit ann")
+  score_lines("ann")
+}
