@@ -132,3 +132,37 @@ pub fn bob_visits_a_moor_of_gales() -> List<Text> {
   _ = send("bob", "visit ann")
   score_lines("ann")
 }
+
+// The lane, the first step and the notes of each phrase.
+const phrases: List<(Int, Int, Text)> = [
+  (1, 1, "C4 C4 G4 G4 A4 A4 G4"),
+  (2, 9, "F4 F4 E4 E4 D4 D4 C4"),
+  (3, 17, "G4 G4 F4 F4 E4 E4 D4"),
+  (4, 25, "G4 G4 F4 F4 E4 E4 D4"),
+]
+
+// Ann founds a moor, where each phrase has a lane with one breeze, and lane 8 has five open
+// shutters.
+pub fn ann_builds_a_tune() {
+  _ = found("ann")
+  for (lane, first, notes) in phrases {
+    _ = send("ann", "gusts {lane} b")
+    for index, name in notes.words().list() {
+      _ = send("ann", "pipe {lane}:{first + index} {name}")
+    }
+  }
+
+  for step in 1..=5 { expect not is_refusal(send("ann", "shutter 8:{step} 100")) }
+}
+
+// What `tune` should give for her moor.
+pub fn anns_tune() -> List<Text> {
+  var written = List<Text>()
+  for (lane, first, notes) in phrases {
+    for index, name in notes.words().list() {
+      written.push("{first + index} {name} {lane}:{first + index}")
+    }
+  }
+
+  written
+}

@@ -2,9 +2,10 @@
 import tasks
 import server/scenarios { checkpoint, set_disk_fault, wait, write_bytes }
 import ../score { labels_in }
+import ../square { Lane }
 import ./helpers {
-  ann_raises_a_chord, beat_of, bob_visits_a_moor_of_gales, found, hear, heard_after, is_refusal,
-  join, score_lines, send, with_server,
+  ann_builds_a_tune, ann_raises_a_chord, beat_of, bob_visits_a_moor_of_gales, found, hear,
+  heard_after, is_refusal, join, score_lines, send, with_server,
 }
 
 with scenarios
@@ -64,6 +65,25 @@ test "a listener can ask who silenced a pipe" {
 }
 
 // ## Moving and transposing
+
+test "a listener who comes to a moor hears its next beat, and its new gusts from then on" {
+  with_server(() => {
+    ann_builds_a_tune()
+    _ = send("stranger", "listen")
+    _ = send("ann", "gusts 5 p")
+    loop {
+      heard = hear("stranger", 1)
+      expect heard.size == 1 and not heard[0].starts_with("*")
+      if beat_of(heard[0]) == 4 { break }
+    }
+
+    expect send("stranger", "visit ann") == "You're on ann's moor."
+    next = hear("stranger", 1)
+    expect next.size == 1 and beat_of(next[0]) == 5 and labels_in(next[0]) == ["A4 1:5"]
+    _ = send("ann", "gusts 5 .")
+    expect hear("stranger", 2)[0] == "* Lane 5 now has {".".repeat(32)}"
+  })
+}
 
 test "a listener who moves keeps the beat, and gets only the new moor's score and later news" {
   with_server(() => {
