@@ -53,6 +53,11 @@ pub fn heard_after(connection: Str, line: Str) -> List<Text> {
   reply.bytes().utf8_lossy().lines().map(heard => "{heard}")
 }
 
+// The news that a listener gets in the next two seconds.
+pub fn news_for(listener: Str) -> List<Text> {
+  heard_after(listener, "").filter(line => line.starts_with("*"))
+}
+
 pub fn hang_up(connection: Str) {
   _ = write_bytes(connection, "", 10ms)  // A scene can only close a connection that it has opened.
   scenarios.close(connection)

@@ -2,10 +2,9 @@
 import tasks
 import server/scenarios { checkpoint, set_disk_fault, wait, write_bytes }
 import ../score { labels_in }
-import ../square { Lane }
 import ./helpers {
   ann_builds_a_tune, ann_raises_a_chord, beat_of, bob_visits_a_moor_of_gales, found, hear,
-  heard_after, is_refusal, join, score_lines, send, with_server,
+  heard_after, is_refusal, join, news_for, score_lines, send, with_server,
 }
 
 with scenarios
@@ -121,6 +120,20 @@ test "a listener who moves keeps the beat, and gets only the new moor's score an
     expect heard.size > 30
     expect heard.filter(line => line.starts_with("* "))
       == ["* 8:1 now has ann's shutter, 50% open."]
+  })
+}
+
+test "only a moor's own listeners are told of a transposition" {
+  with_server(() => {
+    ann_builds_a_tune()
+    _ = send("near", "visit ann")
+    for listener in ["near", "far"] {
+      expect not send(listener, "listen").contains("*") and news_for(listener) == []
+    }
+
+    _ = send("ann", "transpose 1 2")
+    expect news_for("near") == ["* Lane 1 is 2 semitones higher."]
+    expect news_for("far") == []
   })
 }
 

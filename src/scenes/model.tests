@@ -14,7 +14,7 @@ import ../view
 import ../weather
 import ../why
 import ../wording
-import ./helpers { found, hang_up, is_refusal, score_lines, send, with_server }
+import ./helpers { hang_up, is_refusal, score_lines, send, with_server }
 
 with scenarios
 
