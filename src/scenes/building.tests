@@ -1,8 +1,9 @@
-// Raising, changing and removing things on the common.
+// Raising, changing and removing things.
 import tasks
 import server/scenarios { set_disk_fault, start }
 import ./helpers {
-  ann_raises_a_pipe, anns_pipe_removed, first_line, had_anns_pipe, is_anns, join, send, with_server,
+  ann_raises_a_pipe, anns_pipe_removed, first_line, found, had_anns_pipe, is_anns, is_refusal, join,
+  send, with_server,
 }
 
 with scenarios
@@ -51,6 +52,28 @@ test "a builder is told whose songs a change has altered" {
       Downwind, ann's open pipe at 7:20 now never sounds.
       Before, 7:2 on the common had bob's shutter, 99% open.
       """
+  })
+}
+
+test "raising just what was there replaces nothing, but raising it with a cap does" {
+  with_server(() => {
+    _ = found("ann")
+    for line in ["gusts 2 b", "pipe 2:1 A3"] { _ = send("ann", line) }
+    expect send("ann", "pipe 2:1 780mm") == """
+      2:1 now has ann's open pipe of 780 mm, lowest note A3 (219.9 Hz).
+      It sings A3 on beat 1.
+      """
+    expect send("ann", "pipe 2:1 780 capped").ends_with(
+      "\nBefore, 2:1 on ann's moor had ann's open pipe of 780 mm, lowest note A3 (219.9 Hz)."
+    )
+  })
+}
+
+test "a builder's 33rd thing on the common is refused" {
+  with_server(() => {
+    _ = join("ann")
+    for step in 1..=32 { expect not is_refusal(send("ann", "shutter 1:{step} 50")) }
+    expect send("ann", "shutter 2:1 50") == "! You have 32 things standing. Remove one first."
   })
 }
 

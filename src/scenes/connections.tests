@@ -5,7 +5,7 @@ import ./helpers { bob_visits_a_moor_of_gales, exchange, greeting, join, send, w
 
 with scenarios
 
-// ## First lines
+// ## First lines, and slips
 
 test "a player is greeted, and can type in capitals and end lines as telnet does" {
   with_server(() => {
@@ -24,6 +24,33 @@ test "a client that opens with something else is closed, but a later slip is for
     expect send("ann", "dance") == "! That isn't a command. Type help for a list."
     expect send("ann", "join") == "! Type it as: join NAME [KEY]"
     expect send("ann", "x".repeat(300)) == "! That line is too long. Goodbye."
+  })
+}
+
+test "a first line that's a command with a wrong argument is a slip like any other" {
+  with_server(() => {
+    expect send("ann", "pipe 9:1 C4") == "! A square is LANE:STEP, from 1:1 to 8:32."
+    expect send("ann", "dance") == "! That isn't a command. Type help for a list."
+  })
+}
+
+const wrong_arguments: List<(Text, Text)> = [
+  ("look 9", "! A lane is a number from 1 to 8."),
+  ("why 1:1 33", "! A beat is a number from 1 to 32."),
+  ("join a_b", "! A name is 1 to 16 letters, digits or dashes."),
+  ("pipe 1:1 A6", "! Give a length from 100mm to 4000mm, or a note from F1 to G#6."),
+  ("pipe 1:1 A5 capped", "! Give a length from 100mm to 4000mm, or a note from F0 to G#5."),
+  ("shutter 1:1 101", "! A shutter is from 0 to 100 percent open."),
+  ("transpose 1 0", "! Give 1 to 12 semitones to go up, or -1 to -12 to go down."),
+  ("gusts 1 x", "! A pattern is 1 to 32 of p, b, s and G, with a dot for each lull."),
+]
+
+test "a player who gives a wrong argument is told what would be right, with a name or without" {
+  with_server(() => {
+    _ = join("ann")
+    for (line, refusal) in wrong_arguments {
+      for connection in ["ann", "stranger"] { expect send(connection, line) == refusal }
+    }
   })
 }
 
@@ -152,6 +179,9 @@ test "a shutdown doesn't wait for an idle player or a listener" {
     send_sigterm()
     expect since.exit_codes() == [0]
     expect checkpoint().at - since.at < 1000
+    for name in ["ann", "bob"] {
+      expect exchange(name, "").lines().last() == "! The server is stopping. Goodbye."
+    }
   })
 }
 

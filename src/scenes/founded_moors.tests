@@ -140,6 +140,23 @@ fn ann_hosts_bob() -> Text {
   come_back
 }
 
+test "a keeper is told why an invitation or a dismissal makes no sense" {
+  with_server(() => {
+    _ = ann_hosts_bob()
+    expect send("ann", "invite ann") == "! You're the keeper, so you can't be a guest."
+    expect send("ann", "invite zed") == "! Nobody has that name."
+    expect send("ann", "dismiss zed") == "! zed isn't a guest."
+    expect send("ann", "invite bob") == "! bob is already a guest."
+
+    for i in 2..=17 { _ = send("other", "join guest-{i}") }
+    for i in 2..=16 {
+      expect send("ann", "invite guest-{i}") == "guest-{i} is a guest."
+    }
+
+    expect send("ann", "invite guest-17") == "! You have 16 guests. Dismiss one first."
+  })
+}
+
 fn without_second_phrase() -> List<Text> { anns_tune().filter(sound => not sound.contains(" 2:")) }
 
 test "a guest may build, but can't change the keeper's things, wind or guests" {
@@ -149,7 +166,6 @@ test "a guest may build, but can't change the keeper's things, wind or guests" {
     _ = send("bob", "visit ann")
     expect send("bob", "shutter 2:1 0") == guests_only
     for name in ["cy", "bob"] { expect send("ann", "invite {name}") == "{name} is a guest." }
-    for name in ["nobody", "ann", "bob"] { expect is_refusal(send("ann", "invite {name}")) }
     expect send("bob", "visit ann") == "You're on ann's moor. Guests: bob, cy."
 
     expect not is_refusal(send("bob", "shutter 2:1 0"))

@@ -72,6 +72,26 @@ test "a transposition on the common leaves the same lane of a founded moor alone
   })
 }
 
+test "a dismissed guest's pipe is transposed with its lane, and is still theirs" {
+  with_server(() => {
+    _ = found("ann")
+    _ = join("bob")
+    for line in ["gusts 2 b", "pipe 2:1 780 capped", "invite bob"] { _ = send("ann", line) }
+    for line in ["visit ann", "pipe 2:3 C4"] { _ = send("bob", line) }
+    _ = send("ann", "dismiss bob")
+
+    expect send("ann", "transpose 2 1") == """
+      Lane 2 is 1 semitone higher.
+      2:1 sings A#2 on beat 1.
+      2:3 sings C#4 on beat 3.
+      """
+    expect send("ann", "remove 2:3") == """
+      2:3 is now bare.
+      Before, 2:3 on ann's moor had bob's open pipe of 619 mm, lowest note C#4 (277.1 Hz).
+      """
+  })
+}
+
 // ## Refusals
 
 test "a note that would be out of range stops the whole lane" {
