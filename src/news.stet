@@ -1,11 +1,9 @@
-// Tells builders and listeners what has changed on a moor.
+// The saved record of a moor's changes, and the lines that tell its listeners of them.
 import server/store
-import ./building { Order }
-import ./moor { Moor, Work }
+import ./moor { Work }
 import ./name { Name }
 import ./note { Interval }
 import ./square { Lane, Square }
-import ./venue { Venue }
 import ./weather { Pattern }
 import ./wording
 
@@ -16,7 +14,10 @@ pub type Change =
   | gusts(lane: Lane, pattern: Pattern)
   | transposed(lane: Lane, interval: Interval)
 
-// How many changes there have ever been, and the last few of them.
+// How many changes there have ever been to one moor, and the last few of them.
+//
+// `count` is also how src/sheets.stet knows that a score which it has kept is stale. So whatever
+// changes a moor's works or wind has to be recorded here, even if listeners needn't be told.
 pub data News { count: Size = 0, latest: List<Change> = [] }
 
 pub News is store.Row {
@@ -57,67 +58,9 @@ pub fn News.since(self, known: Size) -> Text {
     text.add(match change {
       :built(_, place, some(work)) => "* {place.name()} now has {wording.description(work)}.\n"
       :built(builder, place, none) => "* {builder} cleared {place.name()}.\n"
-      :gusts(lane, pattern) => "* {new_gusts(lane, pattern)}\n"
-      :transposed(lane, interval) => "* {new_key(lane, interval)}\n"
+      :gusts(lane, pattern) => "* {wording.new_gusts(lane, pattern)}\n"
+      :transposed(lane, interval) => "* {wording.new_key(lane, interval)}\n"
     })
-  }
-
-  text
-}
-
-// The reply to a builder who changed `place`, which says what that did to each pipe's song.
-pub fn report(before: Moor, after: Moor, place: Square) -> Text {
-  var text = match after.works.get(place) {
-    some(work) => "{place.name()} now has {wording.description(work)}."
-    none => "{place.name()} is now bare."
-  }
-
-  if after.pipe_at(place) is not none { text.add("\nIt {wording.song(after.song(place))}.") }
-  text + changed_songs(before, after, place.lane, past: place.step)
-}
-
-// Begins a last line for that reply, if an accepted order replaced or removed what was `standing`.
-pub fn report_loss(venue: Venue, place: Square, standing: Work?, order: Order) -> Text {
-  work = standing else return ""
-  if order is :set_cap(_) or order == :raise(work.structure) { return "" }
-  "\nBefore, {place.name()} on {venue.title()} had {wording.description(work)}."
-}
-
-// Like `report`, for a keeper who set a lane's gusts.
-pub fn report_gusts(before: Moor, after: Moor, lane: Lane) -> Text {
-  new_gusts(lane, after.weather.patterns[lane - 1]) + changed_songs(before, after, lane, past: 0)
-}
-
-fn new_gusts(lane: Lane, pattern: Pattern) -> Text {
-  "Lane {lane} now has {weather.symbols(pattern)}"
-}
-
-// The reply to a builder who transposed a lane, which gives every pipe's song, changed or not.
-pub fn report_transposition(after: Moor, lane: Lane, interval: Interval) -> Text {
-  var text = new_key(lane, interval)
-  for step in 1..=square.steps {
-    place = Square { lane, step }
-    if after.pipe_at(place) is none { continue }
-    text.add("\n{place.name()} {wording.song(after.song(place))}.")
-  }
-
-  text
-}
-
-fn new_key(lane: Lane, interval: Interval) -> Text {
-  direction = if interval > 0 { "higher" } else { "lower" }
-  "Lane {lane} is {interval.abs().with_noun("semitone", "semitones")} {direction}."
-}
-
-// Begins a new line for each pipe beyond the step `past` whose song has changed.
-fn changed_songs(before: Moor, after: Moor, lane: Lane, past: Int) -> Text {
-  var text = ""
-  for other, work in after.works {
-    if other.lane != lane or other.step <= past { continue }
-    song = after.song(other)
-    if song != before.song(other) {
-      text.add("\nDownwind, {wording.title(work)} at {other.name()} now {wording.song(song)}.")
-    }
   }
 
   text

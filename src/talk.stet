@@ -11,9 +11,9 @@ import ./joining
 import ./listening { Listener }
 import ./metronome { Metronome }
 import ./name { Name }
-import ./news
 import ./note { Interval }
 import ./refusal { Refusal }
+import ./replies
 import ./score { Passage }
 import ./sheets
 import ./square { Lane, Square }
@@ -322,15 +322,14 @@ fn build(venue: Venue, builder: Name, place: Square, order: Order) -> Text {
   state.change((draft, now) => {
     before = draft.moor(venue)
     draft.build(venue, builder, place, order, now)
-    news.report(before, draft.moor(venue), place)
-      + news.report_loss(venue, place, before.works.get(place), order)
+    replies.to_order(venue, before, draft.moor(venue), place, order)
   })
 }
 
 fn transpose(venue: Venue, builder: Name, lane: Lane, interval: Interval) -> Text {
   state.change((draft, now) => {
     draft.transpose(venue, builder, lane, interval, now)
-    news.report_transposition(draft.moor(venue), lane, interval)
+    replies.to_transposition(draft.moor(venue), lane, interval)
   })
 }
 
@@ -339,7 +338,7 @@ fn decree(venue: Venue, keeper: Name, given: Decree) -> Text {
     before = draft.moor(venue)
     draft.decree(venue, keeper, given, now)
     match given {
-      :gusts(lane, _) => news.report_gusts(before, draft.moor(venue), lane)
+      :gusts(lane, _) => replies.to_gusts(before, draft.moor(venue), lane)
       :invite(name) => "{name} is a guest."
       :dismiss(name) => "{name} is no longer a guest."
     }

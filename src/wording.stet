@@ -1,8 +1,9 @@
-// Phrases that several replies share.
+// Phrases that the replies and the news share.
 import ./moor { Work }
-import ./note
+import ./note { Interval }
 import ./pipe { Tone }
-import ./weather { Beat }
+import ./square { Lane }
+import ./weather { Beat, Pattern }
 
 // As in "ann's capped pipe".
 pub fn title(work: Work) -> Text {
@@ -39,4 +40,13 @@ pub fn song(tones: [(Beat, Tone)]) -> Text {
 // As in "beats 3 11 27".
 pub fn beats(list: [Beat]) -> Text {
   "{if list.size == 1 { "beat" } else { "beats" }} {list.map(beat => "{beat}").join(" ")}"
+}
+
+pub fn new_gusts(lane: Lane, pattern: Pattern) -> Text {
+  "Lane {lane} now has {weather.symbols(pattern)}"
+}
+
+pub fn new_key(lane: Lane, interval: Interval) -> Text {
+  direction = if interval > 0 { "higher" } else { "lower" }
+  "Lane {lane} is {interval.abs().with_noun("semitone", "semitones")} {direction}."
 }

@@ -1,5 +1,6 @@
 import ./moor { scattered_moor, Structure }
 import ./score { modeled_songs, song_in }
+import ./weather { Pattern }
 
 test "a builder is told the new song of every pipe that the score has changed for, and no other" (
   seed: u64,
@@ -14,7 +15,8 @@ test "a builder is told the new song of every pipe that the score has changed fo
   }
 
   (old_songs, new_songs) = (modeled_songs(before), modeled_songs(after))
-  lines = report(before, after, place).lines()
+  order: Order = if structure is some(raised) { :raise(raised) } else { :remove }
+  lines = to_order(:common, before, after, place, order).lines()
   if after.pipe_at(place) is not none { expect song_in(lines[1]) == new_songs.get(place) }
   for other in before.works.keys() {
     told = lines.first_where(line => line.contains(" at {other.name()} now "))
@@ -34,7 +36,7 @@ test "a keeper is told the new song of every pipe that new gusts have changed, a
 
   (old_songs, new_songs) = (modeled_songs(before), modeled_songs(after))
   changed = after.works.keys().filter(place => old_songs.get(place) != new_songs.get(place))
-  lines = report_gusts(before, after, lane).lines()
+  lines = to_gusts(before, after, lane).lines()
   expect lines.size == 1 + changed.size
   for index, place in changed {
     expect lines[1 + index].contains(" at {place.name()} now ")
@@ -51,7 +53,7 @@ test "a builder who transposes is told the song of each pipe in the lane, in ord
   pipes = after.works.keys()
     .sorted()
     .filter(place => place.lane == lane and after.works[place].structure is :tower(_))
-  lines = report_transposition(after, lane, -1).lines()
+  lines = to_transposition(after, lane, -1).lines()
   expect lines[0] == "Lane {lane} is 1 semitone lower." and lines.size == 1 + pipes.size
   for index, place in pipes {
     expect lines[1 + index].starts_with("{place.name()} ")
