@@ -1,11 +1,10 @@
 // Gives a new builder a key, and recognizes it later. Only the key's hash is saved.
 import codec
-import error
 import sha256
 import server/rate
 import ./name { Name }
 import ./refusal { Refusal }
-import ./state { State, database }
+import ./state { database, FailedSave, State }
 
 const key_bytes = 16
 const new_names = rate.Rate { name: "new names", n: 60, per: 1h }
@@ -28,7 +27,7 @@ pub fn sign_up(name: Name, source: u64) -> Text {
   }
 
   // A failure to save, which has no key in it, only comes back if the name wasn't taken.
-  claim if fails error.Error(failure) { failure.had_no_effect() }
+  claim if fails FailedSave(failure) { failure is :not_saved }
 
   if not rate.spend(new_names, "{source}", 1) {
     fail Refusal { reason: "Your address has asked for too many names. Try again in an hour." }
@@ -36,9 +35,9 @@ pub fn sign_up(name: Name, source: u64) -> Text {
 
   key = codec.hex(Random.bytes(key_bytes))
   key_hash = sha256.sha256(key.bytes)
-  state.change((draft, now) => draft.add_builder(name, key_hash, now)) catch error.Error(failure) {
-    if failure.had_no_effect() { fail failure }
-    Log.line("can't save a change: {failure}")
+  state.change(
+    (draft, now) => draft.add_builder(name, key_hash, now)
+  ) catch FailedSave.maybe_saved {
     fail Unconfirmed { name, key }
   }
 

@@ -1,6 +1,7 @@
 // What's saved, and the rules for changing it.
 part estates, secrecy, transposing
 
+import error
 import server/rules
 import server/saved_state
 import server/store
@@ -149,12 +150,32 @@ fn is_active(state: State, name: Name, time: Moment) -> Bool {
   state.builders.get(name) is some(builder) and builder.last_active >= time
 }
 
+// All that's known of a change that wasn't refused, but that the store couldn't confirm.
+pub type FailedSave = not_saved | maybe_saved
+
 // Runs `apply` on a draft of the State and the time, and waits until its edits are on disk. If it's
-// refused, they're discarded.
+// refused, they're discarded. If the store fails, that's logged, and this fails with a FailedSave.
 pub fn change<T: Copy + Owned>(
   apply: pure fn(edit State, Moment) -> T fails Refusal uses nothing,
 ) -> T {
-  database.change(rules.no_caller(), (state, tx) => apply(edit state, tx.now))
+  claim if fails FailedSave(failure) {
+    any sort_failure returned sorted { sorted == failure }
+  }
+
+  database.change(
+    rules.no_caller(),
+    (state, tx) => apply(edit state, tx.now),
+  ) catch error.Error(failure) {
+    Log.line("can't save a change: {failure}")
+    fail sort_failure(failure)
+  }
+}
+
+fn sort_failure(failure: error.Error) -> FailedSave {
+  // A change is only called unsaved if it certainly had no effect.
+  claim (result is :not_saved) == failure.had_no_effect()
+
+  if failure.had_no_effect() { :not_saved } else { :maybe_saved }
 }
 
 // ## Builders

@@ -1,6 +1,5 @@
 // Handles one connection: it reads each line, carries it out, and sends the reply. A change gets
 // its reply only once it's safely on disk.
-import error
 import net
 import tasks
 import server/listener
@@ -17,7 +16,7 @@ import ./replies
 import ./score { Passage }
 import ./sheets
 import ./square { Lane, Square }
-import ./state { database, Decree }
+import ./state { database, Decree, FailedSave }
 import ./turns
 import ./venue { Venue }
 import ./view
@@ -185,14 +184,9 @@ fn Session.respond(edit self, line: [u8]) -> Text {
         ! That may or may not have been saved. Keep this line, in case it was:
           join {unconfirmed.name} {unconfirmed.key}
         """
-      error.Error(failure) => {
-        Log.line("can't save a change: {failure}")
-        if failure.had_no_effect() {
-          "! That couldn't be saved, so nothing has changed. Try again later."
-        } else {
-          "! That may or may not have been saved. Check before you try again."
-        }
-      }
+      FailedSave(:not_saved) => "! That couldn't be saved, so nothing has changed. Try again later."
+      FailedSave(:maybe_saved) =>
+        "! That may or may not have been saved. Check before you try again."
     }
   }
 }
