@@ -5,10 +5,11 @@ import cli
 import net
 import system
 import tasks
-import server/listener
+import server/listener as tcp
 import server/saved_state
 import ./joining
 import ./metronome
+import ./sending
 import ./sheets
 import ./state { database }
 import ./talk
@@ -28,7 +29,7 @@ data Options is cli.Cli {
 
 fn serve(address: net.Address) {
   beat = metronome.start()
-  has_listened = listener.serve(
+  has_listened = tcp.serve(
     address.host,
     address.port,
     talk.options,
@@ -36,7 +37,7 @@ fn serve(address: net.Address) {
     connection => talk.handle_connection(edit connection, beat),
     talk.send_goodbye,
     background: () => {
-      _ = tasks.all(() => beat.run(), turns.run, talk.watch_for_shutdown)
+      _ = tasks.all(() => beat.run(), turns.run, sending.watch_for_shutdown)
     },
   )
   if not has_listened { tasks.quit(1) }

@@ -2,7 +2,7 @@
 // its reply only once it's safely on disk.
 import net
 import tasks
-import server/listener
+import server/listener as tcp
 import server/saved_state
 import ./building { Order }
 import ./command { Command }
@@ -13,7 +13,8 @@ import ./name { Name }
 import ./note { Interval }
 import ./refusal { Refusal }
 import ./replies
-import ./score { Passage }
+import ./score
+import ./sending { Message }
 import ./sheets
 import ./square { Lane, Square }
 import ./state { database, Decree, FailedSave }
@@ -24,14 +25,13 @@ import ./weather
 import ./why
 
 const max_line_size = 256
-const max_listeners_pause = 30m  // How long a listener may go without reading.
 const greeting = "The Gale Organ. Wind is crossing the moor. Type help to begin."
-const stopping = tasks.Notify.new()
 
-pub const options: listener.Options = listener.Options {
+pub const options: tcp.Options = tcp.Options {
   idle_timeout: 30m,
   read_timeout: 5m,
   request_read_timeout: 5m,
+  write_timeout: sending.max_pause,
   shutdown_timeout: 4s,
   // Otherwise a player who asks for a score may be put in line behind every busy connection, and
   // those needn't ever finish.
@@ -45,14 +45,13 @@ type Session {
   beat: Metronome,
   venue: Venue = :common,
   listener: Listener? = none,
-  unsent: Passage? = none,  // Lines of the score that follow the text that was just returned.
   builder: Name? = none,
   patience: turns.Patience = turns.newcomers_patience,
   has_sent_command: Bool = false,
   is_over: Bool = false,
 }
 
-pub fn handle_connection(edit connection: listener.Connection, beat: Metronome) {
+pub fn handle_connection(edit connection: tcp.Connection, beat: Metronome) {
   // **Identity.** A connection only builds under a name that it was given, or showed the key to.
   claim before state.State.build(_, _, builder, _, _, _) { has_joined_as(builder) }
   claim before state.State.transpose(_, _, builder, _, _, _) { has_joined_as(builder) }
@@ -60,15 +59,15 @@ pub fn handle_connection(edit connection: listener.Connection, beat: Metronome) 
   claim before state.State.decree(_, _, keeper, _, _) { has_joined_as(keeper) }
 
   // Nothing is saved while an earlier reply, which may hold a key, has yet to go out.
-  claim before saved_state.Database.change { has_sent_every_reply() }
+  claim before saved_state.Database.change { sending.has_sent_everything() }
 
   // Once `score` is parsed, the next thing sent is its heading.
-  claim before listener.Connection.send(_, bytes) {
+  claim before tcp.Connection.send(_, bytes) {
     has_begun_every_score() or bytes == score.heading + "\n"
   }
 
   var session = Session { source: connection.source(), beat }, answered = Clock.monotonic()
-  connection.send("{greeting}\n")
+  session.send(edit connection, Message.reply(greeting))
   while not session.is_over {
     invariant if session.builder is some(builder) { has_joined_as(builder) }
 
@@ -84,18 +83,14 @@ pub fn handle_connection(edit connection: listener.Connection, beat: Metronome) 
     ticket = session.wait_for_turn(edit connection, typed)
     if not typed.trim().is_empty() {
       reply = ticket.carry_out(() => session.respond(typed))
-      session.send(edit connection, "{reply}\n")
+      session.send(edit connection, reply)
     }
 
     answered = Clock.monotonic()
   }
 }
 
-fn Session.wait_for_turn(
-  edit self,
-  edit connection: listener.Connection,
-  line: [u8],
-) -> turns.Ticket {
+fn Session.wait_for_turn(edit self, edit connection: tcp.Connection, line: [u8]) -> turns.Ticket {
   ticket = turns.take_ticket(turns.Caller {
     venue: @venue,
     verb: command.verb_of(line),
@@ -104,78 +99,47 @@ fn Session.wait_for_turn(
   })
 
   loop {
-    invariant has_sent_every_reply()
+    invariant sending.has_sent_everything()
 
     until_beat = if @listener is none { forever } else { @beat.time_to_next() }
     if ticket.is_called_within(until_beat) { return ticket }
-    if tasks.is_canceled() { fail listener.EndReason.draining }
+    if tasks.is_canceled() { fail tcp.EndReason.draining }
     @send_running_score(edit connection)
   }
 }
 
-// Sends `text`, and then the lines of the score that follow it.
-fn Session.send(edit self, edit connection: listener.Connection, text: Str) {
-  if @listener is none {
-    connection.write_timeout = options.write_timeout
-    return send_in_pieces(edit connection, text, @unsent.take())
-  }
-
-  // A listener may stop reading for long, but a shutdown doesn't wait for them.
-  connection.write_timeout = max_listeners_pause
-  tasks.cancel_on_wake(stopping, () => send_in_pieces(edit connection, text, @unsent.take()))
-}
-
-pub fn watch_for_shutdown() {
-  if Signal.wait_for_term() is :stop { stopping.wake_all() }
-}
-
-fn send_in_pieces(edit connection: listener.Connection, text: Str, take unsent: Passage?) {
-  connection.send(text)
-  connection.flush()  // If more lines have arrived already, `send` holds its bytes back.
-  var passage = take unsent else return
-  while passage.next_piece() is some(piece) {
-    invariant has_sent_every_reply()
-
-    connection.send(piece)
-    connection.flush()
-  }
+fn Session.send(self, edit connection: tcp.Connection, take message: Message) {
+  sending.send(edit connection, message, is_listening: @listener is not none)
 }
 
 spec fn has_joined_as(builder: Name) -> Bool {
   joining.sign_up(name: builder) returned _ or joining.sign_in(name: builder) returned true
 }
 
-spec fn has_sent_every_reply() -> Bool {
-  after listener.Connection.send returned _ { listener.Connection.flush returned _ }
-}
-
 spec fn has_begun_every_score() -> Bool {
-  after command.parse returned some(:score) { listener.Connection.send called }
+  after command.parse returned some(:score) { tcp.Connection.send called }
 }
 
 fn Session.is_beat_due(self) -> Bool { @listener?.is_behind(@beat.elapsed()) else false }
 
-fn Session.send_running_score(edit self, edit connection: listener.Connection) {
-  notices = @running_score()
-  @send(edit connection, notices)
+fn Session.send_running_score(edit self, edit connection: tcp.Connection) {
+  if @running_score() is some(owed) { @send(edit connection, owed) }
 }
 
-fn Session.running_score(edit self) -> Text {
+// The news and the beats that a listener is owed, if there are any.
+fn Session.running_score(edit self) -> Message? {
   now = @beat.elapsed()
-  if edit @listener is some(listening) and listening.is_behind(now) {
-    saved = database.state()
-    sheet = sheets.written(saved.value, @venue, listening.first_owed(now), now + 1)
-    (notices, owed) = listening.catch_up(sheet, saved.news_of(@venue), now)
-    @unsent = owed
-    return notices
-  }
-
-  ""
+  edit listener = @listener else return none
+  if not listener.is_behind(now) { return none }
+  saved = database.state()
+  sheet = sheets.written(saved.value, @venue, listener.first_owed(now), now + 1)
+  (notices, passage) = listener.catch_up(sheet, saved.news_of(@venue), now)
+  Message { text: notices, passage }
 }
 
-fn Session.respond(edit self, line: [u8]) -> Text {
+fn Session.respond(edit self, line: [u8]) -> Message {
   @parse_and_run(line) catch e {
-    match e {
+    text = match e {
       Refusal(refusal) => {
         @has_sent_command = true
         "! {refusal.reason}"
@@ -188,11 +152,13 @@ fn Session.respond(edit self, line: [u8]) -> Text {
       FailedSave(:maybe_saved) =>
         "! That may or may not have been saved. Check before you try again."
     }
+
+    Message.reply(text)
   }
 }
 
-fn Session.parse_and_run(edit self, line: [u8]) -> Text {
-  request = command.parse(line) else return @unknown_command()
+fn Session.parse_and_run(edit self, line: [u8]) -> Message {
+  request = command.parse(line) else return Message.reply(@unknown_command())
   @has_sent_command = true
   @run(request)
 }
@@ -204,7 +170,7 @@ fn Session.unknown_command(edit self) -> Text {
   @end("! That isn't a command. Connect again, and begin with help.")
 }
 
-fn Session.run(edit self, request: Command) -> Text {
+fn Session.run(edit self, request: Command) -> Message {
   // Only an order builds. It's passed on as it was given, under the connection's present name and
   // on its present moor, and it's only confirmed if it was accepted.
   claim before state.State.build(_, venue, builder, place, order, _) {
@@ -227,9 +193,12 @@ fn Session.run(edit self, request: Command) -> Text {
   claim before state.State.found(_, keeper, _) { request is :found and keeper == old @builder }
   claim if succeeds and request is :found { state.State.found returned _ }
 
-  // `score` replies with its heading, and the whole cycle is left to follow that.
+  // `score` replies with its heading, and then the whole cycle.
   claim if request is :score {
-    succeeds and result == score.heading and @unsent?.next == 0 and @unsent?.end == 32
+    succeeds
+      and result.text == score.heading + "\n"
+      and result.passage?.next == 0
+      and result.passage?.end == 32
   }
 
   // A connection moves only when it asks to, and isn't refused.
@@ -246,7 +215,7 @@ fn Session.run(edit self, request: Command) -> Text {
   // A join that's welcomed gives the connection the name that it asked for.
   claim if succeeds and not @is_over and request is :join(asked, _) { @builder == asked }
 
-  match request {
+  text = match request {
     :help => command.help()
     :quit => @end("The wind plays on without you.")
     :look(none) => view.map(state.saved_moor(@venue))
@@ -257,8 +226,8 @@ fn Session.run(edit self, request: Command) -> Text {
     }
     :weather => database.state().weather_of(@venue).chart()
     :score => {
-      @unsent = score.whole_cycle(sheets.written(database.state().value, @venue, 0, weather.beats))
-      score.heading
+      sheet = sheets.written(database.state().value, @venue, 0, weather.beats)
+      return Message.reply(score.heading, score.whole_cycle(sheet))
     }
     :listen => {
       if @listener is none {
@@ -279,7 +248,10 @@ fn Session.run(edit self, request: Command) -> Text {
       "Welcome, {name}. Keep this line, which is how you come back:\n  join {name} {key}"
     }
     :join(name, some(key)) => {
-      if not joining.sign_in(name, key) { return @end("! That isn't the key to that name.") }
+      if not joining.sign_in(name, key) {
+        return Message.reply(@end("! That isn't the key to that name."))
+      }
+
       @builder = name
       "Welcome back, {name}."
     }
@@ -294,6 +266,8 @@ fn Session.run(edit self, request: Command) -> Text {
     }
     :decree(given) => decree(@venue, @joined_name(), given)
   }
+
+  Message.reply(text)
 }
 
 fn Session.joined_name(self) -> Name {
@@ -303,7 +277,7 @@ fn Session.joined_name(self) -> Name {
 fn Session.visit(edit self, venue: Venue) -> Text {
   saved = database.state()
   if not saved.has_moor(venue) { fail Refusal { reason: "Nobody of that name has a moor." } }
-  if venue != @venue and edit @listener is some(listening) { listening.move(saved.news_of(venue)) }
+  if venue != @venue and edit @listener is some(listener) { listener.move(saved.news_of(venue)) }
   @venue = venue
   guests: List<Name> = if venue is :kept_by(keeper) { saved.guests_of(keeper) } else { [] }
   listed = if guests.is_empty() { "" } else { " Guests: {guests.join(", ")}." }
@@ -344,7 +318,7 @@ fn Session.end(edit self, last_words: Str) -> Text {
   last_words
 }
 
-pub fn send_goodbye(socket: net.Conn, reason: listener.EndReason) {
+pub fn send_goodbye(socket: net.Conn, reason: tcp.EndReason) {
   message = match reason {
     :full => "! The moor is crowded. Try again later.\n"
     :idle => "! You've been quiet for a long time. Goodbye.\n"

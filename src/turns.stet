@@ -119,7 +119,7 @@ pub fn Ticket.is_called_within(self, timeout: Duration) -> Bool {
   @key.wait_until(timeout, () => not Turns.is_waiting(@key))
 }
 
-pub inline fn Ticket.carry_out(self, work: fn() -> Text) -> Text {
+pub inline fn Ticket.carry_out<T>(self, work: fn() -> T) -> T {
   _underway = Turns.begin(@key)
   work()
 }
