@@ -1,28 +1,16 @@
-// Handles one connection: it reads each line, carries it out, and sends the reply. A change gets
-// its reply only once it's safely on disk.
+// Handles one connection: it reads each line, waits for that line's turn, has the Session carry it
+// out, and sends the reply.
 import net
 import tasks
 import server/listener as tcp
 import server/saved_state
-import ./building { Order }
-import ./command { Command }
-import ./joining
-import ./listening { Listener }
+import ./command
 import ./metronome { Metronome }
-import ./name { Name }
-import ./note { Interval }
-import ./refusal { Refusal }
-import ./replies
 import ./score
 import ./sending { Message }
-import ./sheets
-import ./square { Lane, Square }
-import ./state { database, Decree, FailedSave }
+import ./session { has_joined_as, Session }
+import ./state
 import ./turns
-import ./venue { Venue }
-import ./view
-import ./weather
-import ./why
 
 const max_line_size = 256
 const greeting = "The Gale Organ. Wind is crossing the moor. Type help to begin."
@@ -40,17 +28,6 @@ pub const options: tcp.Options = tcp.Options {
   memory_per_connection: 128 << 10,  // Lines sent ahead, and a sheet that nobody else shares.
 }
 
-type Session {
-  source: u64,
-  beat: Metronome,
-  venue: Venue = :common,
-  listener: Listener? = none,
-  builder: Name? = none,
-  patience: turns.Patience = turns.newcomers_patience,
-  has_sent_command: Bool = false,
-  is_over: Bool = false,
-}
-
 pub fn handle_connection(edit connection: tcp.Connection, beat: Metronome) {
   // **Identity.** A connection only builds under a name that it was given, or showed the key to.
   claim before state.State.build(_, _, builder, _, _, _) { has_joined_as(builder) }
@@ -66,256 +43,62 @@ pub fn handle_connection(edit connection: tcp.Connection, beat: Metronome) {
     has_begun_every_score() or bytes == score.heading + "\n"
   }
 
-  var session = Session { source: connection.source(), beat }, answered = Clock.monotonic()
-  session.send(edit connection, Message.reply(greeting))
+  var session = Session(connection.source(), beat)
+  var patience = turns.newcomers_patience, answered = Clock.monotonic()
+  sending.send(edit connection, Message.reply(greeting), session.is_listening())
   while not session.is_over {
     invariant if session.builder is some(builder) { has_joined_as(builder) }
 
-    session.send_running_score(edit connection)
+    send_running_score(edit connection, edit session)
 
     // A listener may never type again. TCP keepalive drops a dead one.
-    connection.idle_timeout = if session.listener is none { options.idle_timeout } else { forever }
+    connection.idle_timeout = if session.is_listening() { forever } else { options.idle_timeout }
     connection.mark_idle()  // A shutdown doesn't wait for a connection that is between requests.
     line = connection.read_line_or(max_line_size, metronome.new_beat, () => session.is_beat_due())
       else continue
     typed = command.typed_part(line)
-    session.patience = turns.after_pause(session.patience, Clock.monotonic() - answered)
-    ticket = session.wait_for_turn(edit connection, typed)
+    patience = turns.after_pause(patience, Clock.monotonic() - answered)
+    ticket = wait_for_turn(edit connection, edit session, typed, patience)
     if not typed.trim().is_empty() {
       reply = ticket.carry_out(() => session.respond(typed))
-      session.send(edit connection, reply)
+      sending.send(edit connection, reply, session.is_listening())
     }
 
     answered = Clock.monotonic()
   }
 }
 
-fn Session.wait_for_turn(edit self, edit connection: tcp.Connection, line: [u8]) -> turns.Ticket {
+// A listener goes on getting their beats while their line waits.
+fn wait_for_turn(
+  edit connection: tcp.Connection,
+  edit session: Session,
+  line: [u8],
+  patience: turns.Patience,
+) -> turns.Ticket {
   ticket = turns.take_ticket(turns.Caller {
-    venue: @venue,
+    venue: session.venue,
     verb: command.verb_of(line),
-    patience: @patience,
-    sender: "{@source} {@builder else ""}",
+    patience,
+    sender: "{session.source} {session.builder else ""}",
   })
 
   loop {
     invariant sending.has_sent_everything()
 
-    until_beat = if @listener is none { forever } else { @beat.time_to_next() }
-    if ticket.is_called_within(until_beat) { return ticket }
+    if ticket.is_called_within(session.time_until_beat_is_due()) { return ticket }
     if tasks.is_canceled() { fail tcp.EndReason.draining }
-    @send_running_score(edit connection)
+    send_running_score(edit connection, edit session)
   }
 }
 
-fn Session.send(self, edit connection: tcp.Connection, take message: Message) {
-  sending.send(edit connection, message, is_listening: @listener is not none)
-}
-
-spec fn has_joined_as(builder: Name) -> Bool {
-  joining.sign_up(name: builder) returned _ or joining.sign_in(name: builder) returned true
+fn send_running_score(edit connection: tcp.Connection, edit session: Session) {
+  if session.running_score() is some(owed) {
+    sending.send(edit connection, owed, is_listening: true)
+  }
 }
 
 spec fn has_begun_every_score() -> Bool {
   after command.parse returned some(:score) { tcp.Connection.send called }
-}
-
-fn Session.is_beat_due(self) -> Bool { @listener?.is_behind(@beat.elapsed()) else false }
-
-fn Session.send_running_score(edit self, edit connection: tcp.Connection) {
-  if @running_score() is some(owed) { @send(edit connection, owed) }
-}
-
-// The news and the beats that a listener is owed, if there are any.
-fn Session.running_score(edit self) -> Message? {
-  now = @beat.elapsed()
-  edit listener = @listener else return none
-  if not listener.is_behind(now) { return none }
-  saved = database.state()
-  sheet = sheets.written(saved.value, @venue, listener.first_owed(now), now + 1)
-  (notices, passage) = listener.catch_up(sheet, saved.news_of(@venue), now)
-  Message { text: notices, passage }
-}
-
-fn Session.respond(edit self, line: [u8]) -> Message {
-  @parse_and_run(line) catch e {
-    text = match e {
-      Refusal(refusal) => {
-        @has_sent_command = true
-        "! {refusal.reason}"
-      }
-      joining.Unconfirmed(unconfirmed) => """
-        ! That may or may not have been saved. Keep this line, in case it was:
-          join {unconfirmed.name} {unconfirmed.key}
-        """
-      FailedSave(:not_saved) => "! That couldn't be saved, so nothing has changed. Try again later."
-      FailedSave(:maybe_saved) =>
-        "! That may or may not have been saved. Check before you try again."
-    }
-
-    Message.reply(text)
-  }
-}
-
-fn Session.parse_and_run(edit self, line: [u8]) -> Message {
-  request = command.parse(line) else return Message.reply(@unknown_command())
-  @has_sent_command = true
-  @run(request)
-}
-
-// A player's slips are forgiven. But a client that opens with one may be speaking another protocol,
-// so its later lines mustn't run as commands.
-fn Session.unknown_command(edit self) -> Text {
-  if @has_sent_command { return "! That isn't a command. Type help for a list." }
-  @end("! That isn't a command. Connect again, and begin with help.")
-}
-
-fn Session.run(edit self, request: Command) -> Message {
-  // Only an order builds. It's passed on as it was given, under the connection's present name and
-  // on its present moor, and it's only confirmed if it was accepted.
-  claim before state.State.build(_, venue, builder, place, order, _) {
-    request == :build(place, order) and builder == old @builder and venue == old @venue
-  }
-
-  claim if succeeds and request is :build(_, _) { state.State.build returned _ }
-
-  // The same goes for a transposition, a keeper's decree, and founding.
-  claim before state.State.transpose(_, venue, builder, lane, interval, _) {
-    request == :transpose(lane, interval) and builder == old @builder and venue == old @venue
-  }
-
-  claim if succeeds and request is :transpose(_, _) { state.State.transpose returned _ }
-  claim before state.State.decree(_, venue, keeper, given, _) {
-    request == :decree(given) and keeper == old @builder and venue == old @venue
-  }
-
-  claim if succeeds and request is :decree(_) { state.State.decree returned _ }
-  claim before state.State.found(_, keeper, _) { request is :found and keeper == old @builder }
-  claim if succeeds and request is :found { state.State.found returned _ }
-
-  // `score` replies with its heading, and then the whole cycle.
-  claim if request is :score {
-    succeeds
-      and result.text == score.heading + "\n"
-      and result.passage?.next == 0
-      and result.passage?.end == 32
-  }
-
-  // A connection moves only when it asks to, and isn't refused.
-  claim match request {
-    :visit(venue) if succeeds => @venue == venue
-    :found if succeeds => @builder is some(keeper) and @venue == :kept_by(keeper)
-    else => @venue == old @venue
-  }
-
-  // Only a join that's accepted changes the connection's name.
-  claim if fails { @builder == old @builder }
-  claim @builder == old @builder or (@builder is some(name) and has_joined_as(name))
-
-  // A join that's welcomed gives the connection the name that it asked for.
-  claim if succeeds and not @is_over and request is :join(asked, _) { @builder == asked }
-
-  text = match request {
-    :help => command.help()
-    :quit => @end("The wind plays on without you.")
-    :look(none) => view.map(state.saved_moor(@venue))
-    :look(some(lane)) => {
-      saved = database.state()
-      now = Clock.now()
-      view.lane_details(@venue, saved.moor(@venue), lane, work => saved.is_ruin(@venue, work, now))
-    }
-    :weather => database.state().weather_of(@venue).chart()
-    :score => {
-      sheet = sheets.written(database.state().value, @venue, 0, weather.beats)
-      return Message.reply(score.heading, score.whole_cycle(sheet))
-    }
-    :listen => {
-      if @listener is none {
-        @listener = Listener(database.state().news_of(@venue), @beat.elapsed())
-      }
-
-      "Listening. You can still type commands, and hush stops the score.\n{score.heading}"
-    }
-    :hush => {
-      @listener = none
-      "Hushed."
-    }
-    :why(place, none) => why.whole_cycle(state.saved_moor(@venue), place)
-    :why(place, some(beat)) => why.one_beat(state.saved_moor(@venue), place, beat)
-    :join(name, none) => {
-      key = joining.sign_up(name, @source)
-      @builder = name
-      "Welcome, {name}. Keep this line, which is how you come back:\n  join {name} {key}"
-    }
-    :join(name, some(key)) => {
-      if not joining.sign_in(name, key) {
-        return Message.reply(@end("! That isn't the key to that name."))
-      }
-
-      @builder = name
-      "Welcome back, {name}."
-    }
-    :build(place, order) => build(@venue, @joined_name(), place, order)
-    :transpose(lane, interval) => transpose(@venue, @joined_name(), lane, interval)
-    :moors => view.moors(database.state().census())
-    :visit(venue) => @visit(venue)
-    :found => {
-      keeper = @joined_name()
-      state.change((draft, now) => draft.found(keeper, now))
-      @visit(:kept_by(keeper))
-    }
-    :decree(given) => decree(@venue, @joined_name(), given)
-  }
-
-  Message.reply(text)
-}
-
-fn Session.joined_name(self) -> Name {
-  @builder else fail Refusal { reason: "To build, first take a name: join NAME" }
-}
-
-fn Session.visit(edit self, venue: Venue) -> Text {
-  saved = database.state()
-  if not saved.has_moor(venue) { fail Refusal { reason: "Nobody of that name has a moor." } }
-  if venue != @venue and edit @listener is some(listener) { listener.move(saved.news_of(venue)) }
-  @venue = venue
-  guests: List<Name> = if venue is :kept_by(keeper) { saved.guests_of(keeper) } else { [] }
-  listed = if guests.is_empty() { "" } else { " Guests: {guests.join(", ")}." }
-  "You're on {venue.title()}.{listed}"
-}
-
-// These word their replies inside the change. Otherwise each of a crowd of builders would hold two
-// whole moors while it waited for the disk.
-fn build(venue: Venue, builder: Name, place: Square, order: Order) -> Text {
-  state.change((draft, now) => {
-    before = draft.moor(venue)
-    draft.build(venue, builder, place, order, now)
-    replies.to_order(venue, before, draft.moor(venue), place, order)
-  })
-}
-
-fn transpose(venue: Venue, builder: Name, lane: Lane, interval: Interval) -> Text {
-  state.change((draft, now) => {
-    draft.transpose(venue, builder, lane, interval, now)
-    replies.to_transposition(draft.moor(venue), lane, interval)
-  })
-}
-
-fn decree(venue: Venue, keeper: Name, given: Decree) -> Text {
-  state.change((draft, now) => {
-    before = draft.moor(venue)
-    draft.decree(venue, keeper, given, now)
-    match given {
-      :gusts(lane, _) => replies.to_gusts(before, draft.moor(venue), lane)
-      :invite(name) => "{name} is a guest."
-      :dismiss(name) => "{name} is no longer a guest."
-    }
-  })
-}
-
-fn Session.end(edit self, last_words: Str) -> Text {
-  @is_over = true
-  last_words
 }
 
 pub fn send_goodbye(socket: net.Conn, reason: tcp.EndReason) {
