@@ -60,18 +60,13 @@ pub fn Session.running_score(edit self) -> Message? {
 
 pub fn Session.respond(edit self, line: [u8]) -> Message {
   @parse_and_run(line) catch e {
+    // Even with a wrong argument, it was a command.
+    if e is Refusal(_) { @has_sent_command = true }
     text = match e {
-      Refusal(refusal) => {
-        @has_sent_command = true
-        "! {refusal.reason}"
-      }
-      joining.Unconfirmed(unconfirmed) => """
-        ! That may or may not have been saved. Keep this line, in case it was:
-          join {unconfirmed.name} {unconfirmed.key}
-        """
-      FailedSave(:not_saved) => "! That couldn't be saved, so nothing has changed. Try again later."
-      FailedSave(:maybe_saved) =>
-        "! That may or may not have been saved. Check before you try again."
+      Refusal(refusal) => replies.refused(refusal)
+      FailedSave(failure) => replies.failed_save(failure)
+      joining.Unconfirmed(unconfirmed) =>
+        replies.unconfirmed_join(unconfirmed.name, unconfirmed.key)
     }
 
     Message.reply(text)
@@ -87,8 +82,8 @@ fn Session.parse_and_run(edit self, line: [u8]) -> Message {
 // A player's slips are forgiven. But a client that opens with one may be speaking another protocol,
 // so its later lines mustn't run as commands.
 fn Session.unknown_command(edit self) -> Text {
-  if @has_sent_command { return "! That isn't a command. Type help for a list." }
-  @end("! That isn't a command. Connect again, and begin with help.")
+  if @has_sent_command { return replies.not_a_command }
+  @end(replies.first_line_not_a_command)
 }
 
 fn Session.run(edit self, request: Command) -> Message {
@@ -138,7 +133,7 @@ fn Session.run(edit self, request: Command) -> Message {
 
   text = match request {
     :help => command.help()
-    :quit => @end("The wind plays on without you.")
+    :quit => @end(replies.farewell)
     :look(none) => view.map(state.saved_moor(@venue))
     :look(some(lane)) => {
       saved = database.state()
@@ -155,26 +150,23 @@ fn Session.run(edit self, request: Command) -> Message {
         @listener = Listener(database.state().news_of(@venue), @beat.elapsed())
       }
 
-      "Listening. You can still type commands, and hush stops the score.\n{score.heading}"
+      replies.listening
     }
     :hush => {
       @listener = none
-      "Hushed."
+      replies.hushed
     }
     :why(place, none) => why.whole_cycle(state.saved_moor(@venue), place)
     :why(place, some(beat)) => why.one_beat(state.saved_moor(@venue), place, beat)
     :join(name, none) => {
       key = joining.sign_up(name, @source)
       @builder = name
-      "Welcome, {name}. Keep this line, which is how you come back:\n  join {name} {key}"
+      replies.welcome(name, key)
     }
     :join(name, some(key)) => {
-      if not joining.sign_in(name, key) {
-        return Message.reply(@end("! That isn't the key to that name."))
-      }
-
+      if not joining.sign_in(name, key) { return Message.reply(@end(replies.wrong_key)) }
       @builder = name
-      "Welcome back, {name}."
+      replies.welcome_back(name)
     }
     :build(place, order) => build(@venue, @joined_name(), place, order)
     :transpose(lane, interval) => transpose(@venue, @joined_name(), lane, interval)
@@ -201,8 +193,7 @@ fn Session.visit(edit self, venue: Venue) -> Text {
   if venue != @venue and edit @listener is some(listener) { listener.move(saved.news_of(venue)) }
   @venue = venue
   guests: List<Name> = if venue is :kept_by(keeper) { saved.guests_of(keeper) } else { [] }
-  listed = if guests.is_empty() { "" } else { " Guests: {guests.join(", ")}." }
-  "You're on {venue.title()}.{listed}"
+  replies.arrival(venue, guests)
 }
 
 // These word their replies inside the change. Otherwise each of a crowd of builders would hold two
@@ -228,8 +219,8 @@ fn decree(venue: Venue, keeper: Name, given: Decree) -> Text {
     draft.decree(venue, keeper, given, now)
     match given {
       :gusts(lane, _) => replies.to_gusts(before, draft.moor(venue), lane)
-      :invite(name) => "{name} is a guest."
-      :dismiss(name) => "{name} is no longer a guest."
+      :invite(name) => replies.invited(name)
+      :dismiss(name) => replies.dismissed(name)
     }
   })
 }

@@ -6,6 +6,7 @@ import server/listener as tcp
 import server/saved_state
 import ./command
 import ./metronome { Metronome }
+import ./replies
 import ./score
 import ./sending { Message }
 import ./session { has_joined_as, Session }
@@ -13,7 +14,6 @@ import ./state
 import ./turns
 
 const max_line_size = 256
-const greeting = "The Gale Organ. Wind is crossing the moor. Type help to begin."
 
 pub const options: tcp.Options = tcp.Options {
   idle_timeout: 30m,
@@ -45,7 +45,7 @@ pub fn handle_connection(edit connection: tcp.Connection, beat: Metronome) {
 
   var session = Session(connection.source(), beat)
   var patience = turns.newcomers_patience, answered = Clock.monotonic()
-  sending.send(edit connection, Message.reply(greeting), session.is_listening())
+  sending.send(edit connection, Message.reply(replies.greeting), session.is_listening())
   while not session.is_over {
     invariant if session.builder is some(builder) { has_joined_as(builder) }
 
@@ -102,13 +102,5 @@ spec fn has_begun_every_score() -> Bool {
 }
 
 pub fn send_goodbye(socket: net.Conn, reason: tcp.EndReason) {
-  message = match reason {
-    :full => "! The moor is crowded. Try again later.\n"
-    :idle => "! You've been quiet for a long time. Goodbye.\n"
-    :too_long => "! That line is too long. Goodbye.\n"
-    :draining => "! The server is stopping. Goodbye.\n"
-    :stopped(_) | :closed | :aborted => return
-  }
-
-  _ = Net.write(socket, message)
+  if replies.goodbye(reason) is some(text) { _ = Net.write(socket, "{text}\n") }
 }
