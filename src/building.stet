@@ -30,7 +30,9 @@ pub spec fn Order.suits(self, standing: Work?) -> Bool {
 }
 
 // Returns what will stand on a square once `builder`'s order is carried out there. `is_ruin` says
-// whether what stands there now has been left so long that anyone may remove it.
+// whether what stands there now is a ruin, because its builder has been away for a week or has been
+// dismissed from this moor. Anyone who may build on the moor may remove a ruin, and the caller
+// checks that `builder` may build there.
 pub fn outcome(standing: Work?, is_ruin: Bool, builder: Name, order: Order) -> Work? fails Refusal {
   // **Ownership.** Nobody can build in another's name, or do more to another's work than remove it
   // once it's a ruin.

@@ -4,7 +4,7 @@ part of state
 const max_moors = 1_000
 const max_guests = 16
 
-// What a keeper decides about their moor.
+// What a keeper decides about their moor, apart from what stands there.
 data Estate { weather: Weather, guests: Set<Name> = Set() }
 
 pub fn State.found(edit self, keeper: Name, now: Moment) {
@@ -17,7 +17,7 @@ pub fn State.found(edit self, keeper: Name, now: Moment) {
   // Founding touches no other moor, and raises nothing. It renews only the keeper's week.
   claim @estates.differs_only_at(old @estates, keeper)
   claim identical(self, State { ..old self, estates: @estates, builders: @builders })
-  claim if succeeds { is_active(self, keeper, now) }
+  claim if succeeds { is_acting(self, keeper, now) }
   claim @builders.differs_only_at(old @builders, keeper)
   claim if fails { identical(self, old self) }
 
@@ -77,7 +77,7 @@ pub fn State.decree(edit self, venue: Venue, keeper: Name, decree: Decree, now: 
   claim identical(@works, old @works)
     and identical(@estate_works, old @estate_works)
     and @news == old @news
-  claim if succeeds { is_active(self, keeper, now) }
+  claim if succeeds { is_acting(self, keeper, now) }
   claim @builders.differs_only_at(old @builders, keeper)
   claim if fails { identical(self, old self) }
 

@@ -1,5 +1,12 @@
-// What's saved, and the rules for changing it.
-part estates, secrecy, transposing
+// What's saved, and the ways of changing it.
+//
+// Three types have to do with a moor:
+// - A Venue says which moor is meant, as a name would. It's the common, or a keeper's.
+// - An Estate is the saved row of a founded moor, with its weather and its guests. Its works and
+//   its news are in tables beside it. The common has no Estate.
+// - A Moor is the works and the weather of any one venue, which is all that decides its sound. It
+//   isn't saved, and `State.moor` puts it together when it's needed.
+part estates, secrecy, store_rules, transposing
 
 import error
 import server/rules
@@ -21,7 +28,7 @@ const time_to_ruin = 24h * 7
 
 pub type KeyHash = [u8; 32]
 
-// A builder is active whenever they join, or change any moor.
+// `last_active` is when the builder last joined, or changed any moor. They're active for a week.
 data Builder { key_hash: KeyHash, last_active: Moment }
 
 pub type State {
@@ -41,114 +48,6 @@ pub type State {
 pub State is store.Tables
 
 pub const database = saved_state.Database<State>.new()
-
-pub State is saved_state.Stored {
-  // This runs after every change, and nothing is saved if a rule is broken.
-  fn rules(before: State, after: State, edit tx: saved_state.Tx) {
-    keys_are_fixed = after.builders.all_changes(
-      before.builders,
-      (_, was, now) => was is none or was?.key_hash == now?.key_hash,
-    )
-    kept_keys_are_fixed = tx.keeps_rule("a name never passes to someone else", keys_are_fixed)
-    proved require kept_keys_are_fixed
-
-    activity_is_remembered = after.builders.all_changes(
-      before.builders,
-      (_, was, now) => match (was, now) {
-        (some(earlier), some(later)) => earlier.last_active <= later.last_active
-        else => true
-      },
-    )
-    kept_activity_is_remembered =
-      tx.keeps_rule("a builder's week is never cut short", activity_is_remembered)
-    proved require kept_activity_is_remembered
-
-    activity_is_current = after.builders.all_changes(
-      before.builders,
-      (_, was, now) => now?.last_active == was?.last_active or now?.last_active == tx.now,
-    )
-    kept_activity_is_current =
-      tx.keeps_rule("activity is recorded at the time of the change", activity_is_current)
-    proved require kept_activity_is_current
-
-    spares_the_absent = after.works.all_changes(
-      before.works,
-      (_, was, now) => is_fair_to_builder(before, after, was, now, tx.now),
-    )
-    kept_spares_the_absent = tx.keeps_rule("an absent builder loses only ruins", spares_the_absent)
-    proved require kept_spares_the_absent
-
-    keeper_decides = after.estates.all_changes(
-      before.estates,
-      (keeper, _, now) => now is not none and is_active(after, keeper, tx.now),
-    )
-    kept_keeper_decides = tx.keeps_rule(
-      "a moor is never freed, and only its keeper sets its wind and guests",
-      keeper_decides,
-    )
-    proved require kept_keeper_decides
-
-    estates_are_respected = after.estate_works.all_changes(
-      before.estate_works,
-      (key, was, now) => is_fair_on_estate(before, after, key.0, was, now, tx.now),
-    )
-    kept_estates_are_respected = tx.keeps_rule(
-      "only a keeper and guests build on a founded moor, and fairly",
-      estates_are_respected,
-    )
-    proved require kept_estates_are_respected
-  }
-}
-
-// Whether a change at `time` may turn the work `was` into `now`. The store isn't told who is
-// acting, but a change marks them as active. This doesn't call `is_ruin`, so that a slip there
-// can't change the rule too.
-fn is_fair_to_builder(before: State, after: State, was: Work?, now: Work?, time: Moment) -> Bool {
-  name = was?.builder else return true
-  if now is some(rebuilt) and rebuilt.builder != name { return false }
-  if is_active(after, name, time) { return true }
-  (now is none or is_recut(was, now))
-    and before.builders.get(name) is some(absent)
-    and time - absent.last_active >= 168h
-}
-
-// Whether these are the same builder's pipe, with the same cap.
-fn is_recut(was: Work?, now: Work?) -> Bool {
-  was?.builder == now?.builder
-    and was?.structure is some(:tower(earlier))
-    and now?.structure is some(:tower(later))
-    and earlier.is_capped == later.is_capped
-}
-
-// Like `is_fair_to_builder`, for a founded moor. It also doesn't call `may_build`.
-fn is_fair_on_estate(
-  before: State,
-  after: State,
-  keeper: Name,
-  was: Work?,
-  now: Work?,
-  time: Moment,
-) -> Bool {
-  guests = before.estates.get(keeper)?.guests else return false
-  if now is some(built) {
-    is_builders_own = (built.builder == keeper or guests.has(built.builder))
-      and is_active(after, built.builder, time)
-      and (was is none or was?.builder == built.builder)
-    if is_builders_own { return true }
-
-    // Anyone else may only recut a pipe, and only one that they could remove.
-    if not is_recut(was, now) { return false }
-  }
-
-  owner = was?.builder else return true
-  if owner == keeper { return is_active(after, keeper, time) }
-  (is_active(after, keeper, time) or guests.any(guest => is_active(after, guest, time)))
-    and (not guests.has(owner) or is_fair_to_builder(before, after, was, now, time))
-}
-
-fn is_active(state: State, name: Name, time: Moment) -> Bool {
-  state.builders.get(name) is some(builder) and builder.last_active >= time
-}
 
 // All that's known of a change that wasn't refused, but that the store couldn't confirm.
 pub type FailedSave = not_saved | maybe_saved
@@ -358,6 +257,9 @@ pub fn State.build(
   }
 
   claim succeeds == ((old self).is_welcome(venue, builder) and is_fair)
+
+  // It keeps the store's rules on works.
+  claim if succeeds and @has_moor(venue) { is_fair_everywhere(old self, self, now) }
 
   @check_may_build(venue, builder)
   standing = @work_at(venue, place)

@@ -284,13 +284,16 @@ test "the store refuses activity at any time but the change's own" {
   expect broken_rule(now, state => state.add_builder("cy", [3; 32], now)) is none
 }
 
+const common_rule =
+  "a work on the common keeps its builder, and others may only remove or recut a ruin"
+
 test "the store lets a change that isn't the builder's do nothing to a shutter but remove a ruin" {
-  rule = "an absent builder loses only ruins"
-  expect broken_rule(start + 168h - 1ms, state => state.works.remove(at(1, 1))) == rule
+  expect broken_rule(start + 168h - 1ms, state => state.works.remove(at(1, 1))) == common_rule
   expect broken_rule(start + 168h, state => state.works.remove(at(1, 1))) is none
 
   work = Work { builder: each("ann", "bob"), structure: :shutter(0) }
-  expect broken_rule(start + each(1ms, 168h), state => state.works.put(at(1, 1), work)) == rule
+  expect broken_rule(start + each(1ms, 168h), state => state.works.put(at(1, 1), work))
+    == common_rule
 }
 
 test "the store lets a builder change their own work, but not give it away" {
@@ -304,7 +307,7 @@ test "the store lets a builder change their own work, but not give it away" {
     state.works.put(at(1, 1), Work { builder: "bob", structure: :shutter(50) })
   })
 
-  expect broken == "an absent builder loses only ruins"
+  expect broken == common_rule
 }
 
 test "the store never frees a moor, and lets only its keeper change its wind or guests" {
@@ -364,7 +367,7 @@ test "the store lets a pipe on the common be recut once it's a ruin, but not cap
   work = Work { builder: each("ann", "bob"), structure }
   is_allowed = wait == 168h and work.builder == "ann" and structure is :tower(_) and not is_capped
   expect broken_rule(start + wait, state => state.works.put(at(2, 1), work))
-    == if is_allowed { none } else { "an absent builder loses only ruins" }
+    == if is_allowed { none } else { common_rule }
 }
 
 test "the store lets a pipe on a founded moor be recut only by those who could remove it" {

@@ -48,6 +48,7 @@ pub fn handle_connection(edit connection: tcp.Connection, beat: Metronome) {
   sending.send(edit connection, Message.reply(replies.greeting), session.is_listening())
   while not session.is_over {
     invariant if session.builder is some(builder) { has_joined_as(builder) }
+    invariant sending.has_sent_everything()
 
     send_running_score(edit connection, edit session)
 

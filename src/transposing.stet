@@ -47,7 +47,7 @@ pub fn State.transpose(
     elsewhere == venue or @news_of(elsewhere) == (old self).news_of(elsewhere)
   }
 
-  claim if succeeds { is_active(self, builder, now) }
+  claim if succeeds { is_acting(self, builder, now) }
   claim @builders.differs_only_at(old @builders, builder)
 
   // It keeps the store's rules on works, whose proofs can't see into the loops.
@@ -197,18 +197,6 @@ spec fn is_transposed(before: Work?, after: Work?, interval: Interval) -> Bool {
     and cut.is_capped == was.is_capped
 }
 
-spec fn is_fair_everywhere(before: State, after: State, time: Moment) -> Bool {
-  is_common_fair = every place: Square {
-    (was, now) = (before.works.get(place), after.works.get(place))
-    now == was or is_fair_to_builder(before, after, was, now, time)
-  }
-
-  is_common_fair and every key: (Name, Square) {
-    (was, now) = (before.estate_works.get(key), after.estate_works.get(key))
-    now == was or is_fair_on_estate(before, after, key.0, was, now, time)
-  }
-}
-
 proof fn transposing_is_fair(
   before: State,
   after: State,
@@ -220,7 +208,7 @@ proof fn transposing_is_fair(
 ) {
   require before.has_moor(venue), before.may_transpose(venue, builder, lane, interval, time)
   require is_recut_up_to(before, after, venue, lane, interval, square.steps)
-  require is_active(after, builder, time)
+  require is_acting(after, builder, time)
 
   claim is_fair_everywhere(before, after, time)
 
