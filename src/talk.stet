@@ -80,7 +80,8 @@ fn wait_for_turn(
     venue: session.venue,
     verb: command.verb_of(line),
     patience,
-    sender: "{session.source} {session.builder else ""}",
+    source: session.source,
+    builder: session.builder,
   })
 
   loop {

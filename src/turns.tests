@@ -2,13 +2,13 @@ type Side = left | right
 type Sides = [Side; 3]
 
 test "each is called once, and the groups at every level take turns" (steps: List<Sides?>) {
-  var rota = Rota<Int> {}, waiting = Map<Int, Sides>()
+  var rota = Rota<Side, Int> {}, waiting = Map<Int, Sides>()
 
   // For each who's waiting, the levels at which a neighbor has gone since their own group last did.
   var passed = Set<(Int, Int)>()
   for number, step in steps + List.filled(steps.size, none) {
     if step is some(path) {
-      rota.add(path.map(side => "{side.name}"), number)
+      rota.add(path, number)
       waiting[number] = path
       continue
     }
@@ -35,7 +35,13 @@ test "each is called once, and the groups at every level take turns" (steps: Lis
   expect waiting.is_empty() and rota.groups.is_empty()
 }
 
-const one_of_a_crowd = Caller { venue: :common, verb: "score", patience: 1, sender: "" }
+const one_of_a_crowd = Caller {
+  venue: :common,
+  verb: "score",
+  patience: 1,
+  source: 1,
+  builder: none,
+}
 
 test "anyone who is unlike a crowd goes ahead of it, and tickets that nobody uses cause no delay"
     with Turns = Lobby() {
@@ -45,11 +51,12 @@ test "anyone who is unlike a crowd goes ahead of it, and tickets that nobody use
       Caller { ..one_of_a_crowd, venue: :kept_by("ann") },
       Caller { ..one_of_a_crowd, verb: "pipe" },
       Caller { ..one_of_a_crowd, patience: 4 },
-      Caller { ..one_of_a_crowd, sender: "ann" },
+      Caller { ..one_of_a_crowd, source: 2 },
+      Caller { ..one_of_a_crowd, builder: "ann" },
     )
   )
   tasks.cancel_when(() => {
-    expect latecomer.is_called_within(1s) and Turns.is_waiting(crowd[100].key)
+    expect latecomer.is_called_within(1s) and Turns.is_waiting(crowd[100].bell)
     expect crowd[999].is_called_within(1s)
   }, run)
 }
@@ -63,7 +70,7 @@ test "a player on a quiet moor doesn't wait for every crowded one" with Turns = 
   for _ in 0..200 { Turns.call_next() }
   latecomer = take_ticket(one_of_a_crowd)
   for _ in 0..2 { Turns.call_next() }
-  expect not Turns.is_waiting(latecomer.key)
+  expect not Turns.is_waiting(latecomer.bell)
 }
 
 test "while saves are stuck, few of a crowd join them, and others still get a turn"
