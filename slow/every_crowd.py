@@ -10,9 +10,9 @@ from concurrent.futures import ThreadPoolExecutor
 
 sys.path.insert(0, os.path.join(os.path.dirname(__file__), "..", "test"))
 from crowds import SIZE, Listener, Paster, Repeater
-from crowds import allow_many_files, fill_moors, found_moor_of_gales
+from crowds import allow_many_files, fill_moors
 from crowds import play_beside, play_beside_askers, play_beside_listeners
-from players import Player, Server, costliest_uses
+from players import Player, Server, costliest_uses, found_moor_of_gales
 
 MINUTE, SECONDS = 60, 8
 MOORS = 999  # Besides ann's.
@@ -34,7 +34,7 @@ def for_a_minute():
 
 def at_a_players_pace():
     opening = f"{come_backs['ann']}\nvisit ann"
-    for lines in [["score"], ["look 1"], ["look"], ["cap 1:1", "uncap 1:1"]]:
+    for lines in [["score"], ["look 1"], ["look"], ["uncap 1:1", "cap 1:1"]]:
         try_crowd(f"{lines[0]}, with pauses", lambda _: Repeater(opening, lines, pause=1), 20)
 
 
@@ -46,7 +46,7 @@ def on_every_moor():
     with Server(), ThreadPoolExecutor(16) as pool:
         homes = [f"{come_back}\nfound" for come_back in pool.map(found, range(MOORS))]
     try_crowd("every moor, listen", lambda number: Listener(homes[number % MOORS]))
-    for lines in [["score"], ["moors"], ["cap 1:1", "score", "uncap 1:1", "score"]]:
+    for lines in [["score"], ["moors"], ["uncap 1:1", "score", "cap 1:1", "score"]]:
         for pause in [0, 1]:
             try_crowd(
                 f"every moor, {lines[0]}, with pauses of {pause} s",

@@ -9,7 +9,7 @@ import time
 from concurrent.futures import ThreadPoolExecutor
 
 sys.path.insert(0, os.path.join(os.path.dirname(__file__), "..", "test"))
-from players import BEATS, LANES, STEPS, Player, Server
+from players import LANES, Player, Server, found_moor_of_gales
 from players import play_beside_a_busy_crowd, play_beside_a_crowd
 
 MOORS, GUESTS = 1_000, 16
@@ -19,26 +19,27 @@ def name(number):
     return f"long-keeper-{number:04}"
 
 
-def join(number):
-    """Returns the player and their line to rejoin. One address only gets 60 names an hour."""
-    player = Player(source=f"127.0.0.{2 + number // 50}")
-    return player, player.ask(f"join {name(number)}")[1]
+def player(number):
+    """One address only gets 60 names an hour."""
+    return Player(source=f"127.0.0.{2 + number // 50}")
 
 
-def fill_moor(number):
-    keeper = Player()
-    keeper.ask(come_backs[number])
-    lines = ["found"] + [f"invite {name((number + 1 + i) % MOORS)}" for i in range(GUESTS)]
-    for lane in range(1, LANES + 1):
-        lines += [f"pipe {lane}:{step} {100 + step}mm capped" for step in range(1, STEPS + 1)]
-        lines.append(f"gusts {lane} {'G' * BEATS}")
-    assert not any(line.startswith("!") for line in keeper.ask("\n".join(lines)))
+def found(number):
+    return found_moor_of_gales(player(number), name(number))
+
+
+def invite_guests(number):
+    invitations = [f"invite {name((number + 1 + i) % MOORS)}" for i in range(GUESTS)]
+    replies = player(number).ask("\n".join([come_backs[number], "found", *invitations]))
+    assert not any(line.startswith("!") for line in replies)
 
 
 with Server(), ThreadPoolExecutor(16) as pool:
-    come_backs = [join(number)[1] for number in range(MOORS)]
-    list(pool.map(fill_moor, range(MOORS)))
-    assert join(MOORS)[0].ask("found") == ["! There's no room for new moors."]
+    come_backs = list(pool.map(found, range(MOORS)))
+    list(pool.map(invite_guests, range(MOORS)))
+    latecomer = player(MOORS)
+    latecomer.ask(f"join {name(MOORS)}")
+    assert latecomer.ask("found") == ["! There's no room for new moors."]
 
 began = time.monotonic()
 with Server():

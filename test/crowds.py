@@ -9,7 +9,7 @@ import sys
 import time
 from concurrent.futures import ThreadPoolExecutor
 
-from players import BEATS, LANES, PORT, STEPS, Player
+from players import BEATS, LANES, PORT, STEPS, Player, found_moor_of_gales, gale_pipe
 
 SIZE, FILES = 14_000, 20_000
 SOURCE = "127.0.0.2"  # The two players share the crowd's address, so that can't single them out.
@@ -30,20 +30,9 @@ def fill_moors():
     player, come_backs = Player(), {}
     for lane in range(1, LANES + 1):
         come_backs[lane] = player.ask(f"join builder-{lane}")[1]
-        player.ask(pipes_of(lane))
+        player.ask("\n".join(f"pipe {lane}:{step} 100mm" for step in range(1, STEPS + 1)))
     come_backs["ann"] = found_moor_of_gales(player, "ann")
     return come_backs
-
-
-def pipes_of(lane):
-    return "\n".join(f"pipe {lane}:{step} 100mm" for step in range(1, STEPS + 1))
-
-
-def found_moor_of_gales(player, name):
-    come_back = player.ask(f"join {name}\nfound")[1]
-    for lane in range(1, LANES + 1):
-        player.ask(f"{pipes_of(lane)}\ngusts {lane} {'G' * BEATS}")
-    return come_back
 
 
 def reply_to(visit, command):
@@ -225,7 +214,7 @@ def play_beside_listeners(come_backs, seconds):
     ann = Player()
     ann.ask(f"{come_backs['ann']}\nfound\nremove 1:1")
     score = reply_to("visit ann", "score").splitlines()[3:]
-    ann.ask("pipe 1:1 100mm")
+    ann.ask(gale_pipe(1, 1))
 
     def remove():
         ann.ask("remove 1:1")
@@ -233,7 +222,7 @@ def play_beside_listeners(come_backs, seconds):
 
     members = [Listener("visit ann", b"* ann cleared 1:1.", score) for _ in range(SIZE)]
     play_beside("listen", members, come_backs, seconds, remove)
-    ann.ask("pipe 1:1 100mm")
+    ann.ask(gale_pipe(1, 1))
 
 
 def play_beside_askers(visit, command, come_backs, seconds):

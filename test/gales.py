@@ -1,6 +1,6 @@
 #!/usr/bin/env python3
 """Plays the built server on the loudest moor there can be: a full one, with a gale on every beat."""
-from players import BEATS, LANES, STEPS, Player, Server
+from players import BEATS, LANES, STEPS, Player, Server, found_moor_of_gales
 from players import flood_with_each_command, listen_beside_a_hog, play_beside_a_busy_crowd
 from players import play_beside_a_crowd
 
@@ -9,12 +9,7 @@ KEEPER = "longest-name-yet"
 with Server():
     keeper = Player()
     keeper.ask("join builder-2")
-    come_back = keeper.ask(f"join {KEEPER}")[1]
-    keeper.ask("found")
-    for lane in range(1, LANES + 1):
-        for step in range(STEPS, 0, -1):
-            keeper.ask(f"pipe {lane}:{step} {100 + step}mm capped")
-        assert keeper.ask(f"gusts {lane} {'G' * BEATS}")[0] == f"Lane {lane} now has {'G' * BEATS}"
+    come_back = found_moor_of_gales(keeper, KEEPER)
     assert keeper.ask("moors") == [f"{KEEPER} {LANES * STEPS}"]
 
     # A gale has enough wind for the first 20 pipes of its lane.

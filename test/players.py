@@ -9,6 +9,7 @@ import time
 
 PORT = int(os.environ["PORT"])
 LANES, STEPS, BEATS = 8, 32, 32
+GALES = "G" * BEATS
 LISTENERS = 200
 
 
@@ -49,6 +50,22 @@ class Player:
         """Returns the lines of a reply. The reply to a `hush` after it marks the end."""
         self.write(f"{command}\nhush\n")
         return list(iter(self.read, "Hushed."))
+
+
+def found_moor_of_gales(player, name):
+    """Joins, and founds the loudest moor there can be. Returns the line to come back with."""
+    come_back = player.ask(f"join {name}\nfound")[1]
+    for lane in range(1, LANES + 1):
+        # From downwind, so that each new pipe shelters the rest.
+        pipes = "\n".join(gale_pipe(lane, step) for step in range(STEPS, 0, -1))
+        assert not any(line.startswith("!") for line in player.ask(pipes))
+        assert player.ask(f"gusts {lane} {GALES}")[0] == f"Lane {lane} now has {GALES}"
+    return come_back
+
+
+def gale_pipe(lane, step):
+    """The order that raises a moor of gales' pipe on that square."""
+    return f"pipe {lane}:{step} {100 + step}mm capped"
 
 
 def listen_beside_a_hog(score, visit):
@@ -150,7 +167,7 @@ def costliest_uses(come_back, visit):
         "visit": f"listen\nvisit\n{visit}",
         "invite": "invite builder-2\ndismiss builder-2",
         "dismiss": "dismiss builder-2\ninvite builder-2",
-        "gusts": f"gusts 1 {'s' * BEATS}\ngusts 1 {'G' * BEATS}",
+        "gusts": f"gusts 1 {'s' * BEATS}\ngusts 1 {GALES}",
         "cap": "cap 1:1\nuncap 1:1",
         "uncap": "uncap 1:1\ncap 1:1",
         "transpose": "transpose 1 -1\ntranspose 1 1",
