@@ -1,5 +1,5 @@
 #!/usr/bin/env python3
-"""Plays beside each kind of crowd, for every command that `help` lists. This takes 20 minutes.
+"""Times the server beside each kind of crowd, for every command. This takes 20 minutes.
 
 Run it in an empty folder, with the built program's path in PROGRAM and a free port in PORT. To run
 just some of its parts, give their names as arguments.
@@ -9,10 +9,9 @@ import sys
 from concurrent.futures import ThreadPoolExecutor
 
 sys.path.insert(0, os.path.join(os.path.dirname(__file__), "..", "test"))
-from crowds import SIZE, Listener, Paster, Repeater
-from crowds import allow_many_files, fill_moors
-from crowds import play_beside, play_beside_askers, play_beside_listeners
-from players import Player, Server, costliest_uses, found_moor_of_gales
+from crowds import SIZE, Listener, Paster, Repeater, allow_many_files, costliest_uses
+from crowds import check_times_beside, check_times_beside_askers, check_times_beside_listeners
+from players import Player, Server, fill_moors, found_moor_of_gales
 
 MINUTE, SECONDS = 60, 8
 MOORS = 999  # Besides ann's.
@@ -20,16 +19,17 @@ MOORS = 999  # Besides ann's.
 
 def try_crowd(title, member, seconds=SECONDS):
     with Server():
-        play_beside(title, [member(number) for number in range(SIZE)], come_backs, seconds)
+        members = [member(number) for number in range(SIZE)]
+        check_times_beside(title, members, come_backs, seconds)
 
 
 def for_a_minute():
     with Server():
-        play_beside_listeners(come_backs, MINUTE)
+        check_times_beside_listeners(come_backs, MINUTE)
     asked = [("visit ann", command) for command in ["score", "look 1", "weather"]]
     for visit, command in [*asked, ("visit", "score")]:
         with Server():
-            play_beside_askers(visit, command, come_backs, MINUTE)
+            check_times_beside_askers(visit, command, come_backs, MINUTE)
 
 
 def at_a_players_pace():

@@ -9,8 +9,8 @@ import time
 from concurrent.futures import ThreadPoolExecutor
 
 sys.path.insert(0, os.path.join(os.path.dirname(__file__), "..", "test"))
+from crowds import check_memory_beside_a_flood, check_times_among_pasters
 from players import LANES, Player, Server, found_moor_of_gales
-from players import play_beside_a_busy_crowd, play_beside_a_crowd
 
 MOORS, GUESTS = 1_000, 16
 
@@ -50,9 +50,10 @@ with Server():
     assert all(line.count(":") == 20 * LANES for line in visitor.ask("score")[3:])
 
 visit = f"visit {name(500)}"
-play_beside_a_busy_crowd(come_backs[500], visit, "moors")
+with Server():
+    check_times_among_pasters(come_backs[500], visit, "moors")
 changes = ["uncap 1:1\ncap 1:1", "gusts 1 s\ngusts 1 G", "transpose 2 -1\ntranspose 2 1"]
 for lines in ["moors", "listen\nscore", *changes]:
     print(f"a crowd floods the server with {lines.split()[0]}", flush=True)
     flood = f"{come_backs[500]}\n{visit}\n" + f"{lines}\n" * 500
-    play_beside_a_crowd(come_backs[500], visit, flood, memory="128M")
+    check_memory_beside_a_flood(come_backs[500], visit, flood, memory="128M")

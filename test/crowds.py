@@ -1,4 +1,8 @@
-"""A crowd that nearly fills the server, and two players on the common who time their service."""
+"""Crowds, and the checks that the scripts make beside them.
+
+Each `check_times_` function times the service that others get beside a crowd. Each `check_memory_`
+function sees that a server with little memory outlasts a crowd that reads nothing.
+"""
 import collections
 import multiprocessing
 import os
@@ -9,11 +13,14 @@ import sys
 import time
 from concurrent.futures import ThreadPoolExecutor
 
-from players import BEATS, LANES, PORT, STEPS, Player, found_moor_of_gales, gale_pipe
+from players import BEATS, GALES, LANES, PORT, Player, Server, gale_pipe
 
-SIZE, FILES = 14_000, 20_000
-SOURCE = "127.0.0.2"  # The two players share the crowd's address, so that can't single them out.
+SIZE, FILES = 14_000, 20_000  # A crowd that nearly fills the server, and the files that it needs.
+SOURCE = "127.0.0.2"  # Those who are timed share the crowd's address, so it can't single them out.
 IP_BIND_ADDRESS_NO_PORT = 24
+
+
+# ## A crowd and its members
 
 
 def allow_many_files():
@@ -23,20 +30,6 @@ def allow_many_files():
             reason.write(f"a process can't open {FILES} files here")
         sys.exit(0)
     resource.setrlimit(resource.RLIMIT_NOFILE, (FILES, FILES))
-
-
-def fill_moors():
-    """Fills the common, and gives ann a full moor of gales. Returns each line to come back with."""
-    player, come_backs = Player(), {}
-    for lane in range(1, LANES + 1):
-        come_backs[lane] = player.ask(f"join builder-{lane}")[1]
-        player.ask("\n".join(f"pipe {lane}:{step} 100mm" for step in range(1, STEPS + 1)))
-    come_backs["ann"] = found_moor_of_gales(player, "ann")
-    return come_backs
-
-
-def reply_to(visit, command):
-    return "".join(f"{line}\n" for line in Player().ask(f"{visit}\n{command}")[1:]).encode()
 
 
 class Member:
@@ -175,6 +168,9 @@ class Crowd:
         return client
 
 
+# ## Checks of time
+
+
 def longest_wait(builder, seconds):
     """Changes a square once a second. No wind reaches it, so the common's score stays the same."""
     waits, until = [], time.monotonic() + seconds
@@ -198,7 +194,10 @@ def longest_silence(listener, paste, seconds):
     return max(later - earlier for earlier, later in zip(times, times[1:]))
 
 
-def play_beside(title, members, come_backs, seconds, afterward=lambda: None, listeners_paste=""):
+def check_times_beside(
+    title, members, come_backs, seconds, afterward=lambda: None, listeners_paste=""
+):
+    """Times a builder and a listener on the common, which `fill_moors` has filled."""
     builder, listener = Player(SOURCE), Player(SOURCE)
     builder.ask(f"{come_backs[LANES]}\npipe 8:32 100mm")
     with Crowd(members), ThreadPoolExecutor(1) as pool:
@@ -209,7 +208,11 @@ def play_beside(title, members, come_backs, seconds, afterward=lambda: None, lis
         afterward()
 
 
-def play_beside_listeners(come_backs, seconds):
+def reply_to(visit, command):
+    return "".join(f"{line}\n" for line in Player().ask(f"{visit}\n{command}")[1:]).encode()
+
+
+def check_times_beside_listeners(come_backs, seconds):
     """The crowd listens to the gales, and in the end hears ann remove a pipe."""
     ann = Player()
     ann.ask(f"{come_backs['ann']}\nfound\nremove 1:1")
@@ -221,11 +224,130 @@ def play_beside_listeners(come_backs, seconds):
         time.sleep(3)
 
     members = [Listener("visit ann", b"* ann cleared 1:1.", score) for _ in range(SIZE)]
-    play_beside("listen", members, come_backs, seconds, remove)
+    check_times_beside("listen", members, come_backs, seconds, remove)
     ann.ask(gale_pipe(1, 1))
 
 
-def play_beside_askers(visit, command, come_backs, seconds):
+def check_times_beside_askers(visit, command, come_backs, seconds):
+    """The crowd repeats a command, and each of them has to get the right reply."""
     reply = reply_to(visit, command)
     members = [Repeater(visit, [command], reply) for _ in range(SIZE)]
-    play_beside(f"{visit}, {command}", members, come_backs, seconds)
+    check_times_beside(f"{visit}, {command}", members, come_backs, seconds)
+
+
+def check_times_among_pasters(come_back, visit, command):
+    """Times a builder on the very moor where a crowd pastes enough to keep the server busy."""
+    ann = Player(SOURCE)
+    ann.ask(f"{come_back}\n{visit}")
+    with Crowd([Paster(visit, f"{command}\n" * 500) for _ in range(300)]):
+        until = time.monotonic() + 4
+        while (began := time.monotonic()) < until:
+            assert ann.ask("pipe 1:32 A3")[0].startswith("1:32 now has")
+            assert len(ann.ask("score")) == 3 + BEATS
+            took = time.monotonic() - began
+            assert took < 15, f"a builder waited for {took:.1f} s"
+
+
+def check_times_beside_a_hog(score, visit):
+    """A client that asks for much and reads nothing mustn't hold up the listeners."""
+    hog = Player()
+    hog.ask(visit)
+    hog.write("score\n" * 5_000)
+
+    listeners = [Player() for _ in range(200)]
+    for listener in listeners:
+        listener.write(f"{visit}\nlisten\n")
+    began = time.monotonic()
+    for listener in listeners:
+        heard = [listener.read() for _ in range(5 + 10)][5:]
+        first = score.index(heard[0])
+        assert heard == (score * 2)[first : first + 10], heard
+    took = time.monotonic() - began
+    assert 4 < took < 15, f"ten beats took {took:.1f} s"
+
+    hog.lines.close()
+    hog.socket.close()
+
+
+# ## Checks of memory, which start their own servers
+
+
+def take_every_place():
+    """Connects until the server is full. Little fits in these sockets, so replies soon back up."""
+    crowd = []
+    while len(crowd) < 1_000:
+        client = socket.socket()
+        client.setsockopt(socket.SOL_SOCKET, socket.SO_RCVBUF, 2_048)
+        client.setsockopt(socket.IPPROTO_TCP, socket.TCP_MAXSEG, 256)
+        client.settimeout(30)
+        client.connect(("127.0.0.1", PORT))
+        with client.makefile() as lines:
+            if lines.readline() == "! The moor is crowded. Try again later.\n":
+                return crowd
+            client.sendall(b"hush\n")  # One that has said nothing would give way to the next.
+            assert lines.readline() == "Hushed.\n"
+        crowd.append(client)
+    raise AssertionError("nobody was turned away")
+
+
+def check_memory_beside_a_flood(come_back, visit, flood, memory="32M"):
+    """Every other client sends `flood` and reads nothing, on a server with little memory."""
+    with open("log", "w+") as log, Server(log, STET_MEMORY=memory):
+        ann, listener = Player(), Player()
+        ann.ask(come_back)
+        ann.ask(visit)
+        listener.write(f"{visit}\nlisten\n")
+        crowd = take_every_place()
+        assert len(crowd) >= 100, len(crowd)
+        for client in crowd:
+            client.send(flood.encode())
+
+        until = time.monotonic() + 1.5
+        while time.monotonic() < until:
+            assert ann.ask("remove 1:32")[0] == "1:32 is now bare."
+            assert ann.ask("pipe 1:32 A3")[0].startswith("1:32 now has")
+            assert len(ann.ask("score")) == 3 + BEATS
+        listener.ask("look")
+        log.seek(0)
+        assert "task stopped" not in log.read(), "the server ran out of memory"
+    for client in crowd:
+        client.close()
+
+
+def costliest_uses(come_back, visit):
+    """Each command's lines. Those that change the moor come last, so it's full for the rest."""
+    floods = {
+        "score": "score",
+        "look": "look\nlook 4",
+        "why": "why 4:32\nwhy 4:32 32",
+        "weather": "weather",
+        "help": "help",
+        "listen": "listen",
+        "hush": "listen\nhush",
+        "quit": "quit",
+        "join": come_back,
+        "found": "found",
+        "moors": "moors",
+        "visit": f"listen\nvisit\n{visit}",
+        "invite": "invite builder-2\ndismiss builder-2",
+        "dismiss": "dismiss builder-2\ninvite builder-2",
+        "gusts": f"gusts 1 {'s' * BEATS}\ngusts 1 {GALES}",
+        "cap": "cap 1:1\nuncap 1:1",
+        "uncap": "uncap 1:1\ncap 1:1",
+        "transpose": "transpose 1 -1\ntranspose 1 1",
+        "pipe": "pipe 1:1 4000mm\npipe 1:1 100mm",
+        "shutter": "shutter 1:1 0\nshutter 1:1 100",
+        "remove": "remove 1:1\nshutter 1:1 0",
+    }
+    with Server():
+        commands = [line.split()[0] for line in Player().ask("help") if line.startswith("  ")]
+    assert sorted(floods) == sorted(commands)
+    return floods
+
+
+def check_memory_with_each_command(come_back, visit):
+    """Floods the full moor that `visit` leads to. The builder of `come_back` has lane 1 there."""
+    for command, lines in costliest_uses(come_back, visit).items():
+        print(f"a crowd floods the server with {command}", flush=True)
+        flood = f"{come_back}\n{visit}\n" + f"{lines}\n" * 500
+        check_memory_beside_a_flood(come_back, visit, flood)

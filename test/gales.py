@@ -1,8 +1,8 @@
 #!/usr/bin/env python3
 """Plays the built server on the loudest moor there can be: a full one, with a gale on every beat."""
+from crowds import check_memory_beside_a_flood, check_memory_with_each_command
+from crowds import check_times_among_pasters, check_times_beside_a_hog
 from players import BEATS, LANES, STEPS, Player, Server, found_moor_of_gales
-from players import flood_with_each_command, listen_beside_a_hog, play_beside_a_busy_crowd
-from players import play_beside_a_crowd
 
 KEEPER = "longest-name-yet"
 
@@ -23,11 +23,12 @@ with Server():
         assert [line.split()[0] for line in reply[1:]] == [f"2:{n}" for n in range(1, STEPS + 1)]
         assert sum(line.endswith(" 30 31 32.") for line in reply) == 20
     score = keeper.ask("score")[3:]
-    listen_beside_a_hog(score, f"visit {KEEPER}")
+    check_times_beside_a_hog(score, f"visit {KEEPER}")
 
-play_beside_a_busy_crowd(come_back, f"visit {KEEPER}", "look")
+with Server():
+    check_times_among_pasters(come_back, f"visit {KEEPER}", "look")
 
 # This crowd holds up scores of many versions of the moor, which can't all be shared.
 paste = "uncap 1:1\nscore\ncap 1:1\nscore\n" * 500
-play_beside_a_crowd(come_back, f"visit {KEEPER}", f"{come_back}\nfound\n{paste}")
-flood_with_each_command(come_back, f"visit {KEEPER}")
+check_memory_beside_a_flood(come_back, f"visit {KEEPER}", f"{come_back}\nfound\n{paste}")
+check_memory_with_each_command(come_back, f"visit {KEEPER}")

@@ -2,8 +2,8 @@
 """Plays the built server over real sockets, with a full common and a crowd of listeners."""
 from concurrent.futures import ThreadPoolExecutor
 
+from crowds import check_memory_with_each_command, check_times_beside_a_hog
 from players import BEATS, LANES, STEPS, Player, Server
-from players import flood_with_each_command, listen_beside_a_hog
 
 
 def fill_lane(lane):
@@ -36,8 +36,8 @@ with Server() as server:
     assert page.lines.read() == ""
     assert Player().ask("join page")[0].startswith("Welcome, page.")
 
-    listen_beside_a_hog(score, "visit")
+    check_times_beside_a_hog(score, "visit")
     server.terminate()
     assert server.wait(10) == 0
 
-flood_with_each_command(come_back, "visit")
+check_memory_with_each_command(come_back, "visit")
