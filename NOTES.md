@@ -24,7 +24,7 @@ Rules 1 to 6 hold on every moor, under any weather.
 ### Building
 - A refused command changes nothing.
 - `pipe` or `shutter` on your own square replaces what's there. A tower takes wind even when its pipe is silent.
-- There's no "Before" line for `cap`, `uncap` or `transpose`, for raising just what was there, or in the news.
+- The line that says what an order replaced or removed begins with "Before". There's none for `cap`, `uncap` or `transpose`, for raising just what was there, or in the news.
 - A change, to a square or to the wind, is heard from the next beat, as if it had always been there, even by gusts that are partway across. `why` explains the moor as it stands now.
 - Other builders' shutters never stop a transposition. If a lane has both a note that would be out of range and someone else's protected pipe, the refusal names the note's square.
 - A keeper can't invite themselves, a present guest or a name that nobody has, or dismiss someone who isn't a guest.
