@@ -14,7 +14,7 @@ from crowds import check_times_beside, check_times_beside_askers, check_times_be
 from players import Player, Server, fill_moors, found_moor_of_gales
 
 MINUTE, SECONDS = 60, 8
-MOORS = 999  # Besides ann's.
+MOORS = 1_000
 
 
 def try_crowd(title, member, seconds=SECONDS):
@@ -44,13 +44,14 @@ def on_every_moor():
         return found_moor_of_gales(Player(f"127.0.0.{3 + number // 50}"), f"keeper-{number}")
 
     with Server(), ThreadPoolExecutor(16) as pool:
-        homes = [f"{come_back}\nfound" for come_back in pool.map(found, range(MOORS))]
-    try_crowd("every moor, listen", lambda number: Listener(homes[number % MOORS]))
+        room = MOORS - len(Player().ask("moors"))  # Ann has one, and a crowd may have founded one.
+        homes = [f"{come_back}\nfound" for come_back in pool.map(found, range(room))]
+    try_crowd("every moor, listen", lambda number: Listener(homes[number % room]))
     for lines in [["score"], ["moors"], ["uncap 1:1", "score", "cap 1:1", "score"]]:
         for pause in [0, 1]:
             try_crowd(
                 f"every moor, {lines[0]}, with pauses of {pause} s",
-                lambda number: Repeater(homes[number % MOORS], lines, pause=pause),
+                lambda number: Repeater(homes[number % room], lines, pause=pause),
             )
 
 
